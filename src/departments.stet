@@ -1,0 +1,28 @@
+// The departments that people belong to, and that are charged.
+import error
+import json { Json }
+import sql { Row }
+import server/db { Tx }
+import server/http { Created }
+import server/verbs { Verbs }
+import ./access { Admin }
+import ./fields { Name }
+import ./replies { Saved, saved }
+
+pub fn add_routes(edit router: http.Router<Text>) {
+  router.change_then("POST /departments", add_department, show_added)
+}
+
+data Department is Json, Row { id: Int, name: Text }
+data NewDepartment is Json { name: Name }
+
+fn add_department(_: Admin, edit tx: Tx, new: NewDepartment) -> Saved {
+  id = tx.execute_one<Int>(
+    "insert into department (name) values ({new.name}) on conflict (name) do nothing returning id"
+  ) else fail error.conflict("Another department has that name.", code: "name_taken")
+  saved(id)
+}
+
+fn show_added(_: Admin, edit tx: Tx, id: Int) -> Created<Department>? {
+  Created(try tx.one<Department>("select * from department where id = {id}"))
+}

@@ -1,0 +1,7 @@
+// The kinds of value that callers send, with their limits.
+import server/owned
+
+pub type Name = Text where 1 <= it.char_count() <= 100 and not it.is_blank()
+
+// Reads a list's `after` and `limit` from the query string.
+pub type Paging = owned.Wanted<100>
