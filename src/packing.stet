@@ -1,0 +1,49 @@
+// Says whose units are in each case. An order's units of one item are numbered from 0, case after
+// case. Each request has one unbroken run of them, and the surplus comes last.
+import ./amounts { CaseSize }
+import ./pooling { Demand }
+
+pub data Share { demand: Demand, first_unit: Int }
+
+// The order in which requests are served. On the same date, the one that was submitted first wins.
+pub fn in_turn(demands: [Demand]) -> List<Demand> {
+  claim is_permutation(result, demands)
+  claim every i in 0..result.size {
+    every j in 0..i {
+      result[j].need_by.day_number() <= result[i].need_by.day_number()
+    }
+  }
+
+  demands.sorted_by(demand => (demand.need_by.day_number(), demand.request_id))
+}
+
+// Cases are filled in the order that deliveries are shared out, so the first case to arrive is
+// always case 1.
+pub fn pack(demands: [Demand]) -> List<Share> {
+  claim is_permutation(result.map(share => share.demand), demands)
+
+  // The runs leave no gap, and don't overlap.
+  claim every i, share in result {
+    share.first_unit == result[..i].sum(earlier => earlier.demand.units)
+  }
+
+  var shares = List<Share>(), first_unit = 0
+  queue = in_turn(demands)
+  for at, demand in queue {
+    invariant shares.map(share => share.demand) == queue[..at]
+
+    shares.push(Share { demand, first_unit })
+    first_unit += demand.units
+  }
+
+  shares
+}
+
+// Returns how many units of a run are in one case. Cases are numbered from 1.
+pub fn units_in_case(first_unit: Int, units: Int, case_size: CaseSize, number: Int) -> Int {
+  claim 0 <= result <= case_size
+
+  start = max(first_unit, (number - 1) * case_size)
+  end = min(first_unit + units, number * case_size)
+  max(end - start, 0)
+}
