@@ -1,0 +1,84 @@
+// Shares out a delivery of one item, and works out what each part of it costs.
+import ./amounts { CasePrice, CaseSize, Money }
+import ./packing
+import ./pooling { Demand }
+
+// The units of one item that have just arrived, and how many its order had received before.
+pub data Arrival { units: Size, earlier_units: Size, case_size: CaseSize, case_price: CasePrice }
+
+pub data HandOut { awaited: Demand, units: Int, charge: Money }
+
+// There's a hand-out for everyone who was waiting, though it may have no units.
+pub data Split { hand_outs: List<HandOut>, surplus: Int, surplus_charge: Money }
+
+// The price of an order's first `units`, in cents that are rounded down.
+spec fn cents_for(units: Int, arrival: Arrival) -> Int {
+  units * arrival.case_price.units / arrival.case_size
+}
+
+spec fn is_within_a_cent(charge: Money, units: Int, arrival: Arrival) -> Bool {
+  (charge.units * arrival.case_size - units * arrival.case_price.units).abs() < arrival.case_size
+}
+
+// A case's price needn't divide by its size. Rounding the running total, and not each part, makes
+// the parts of a case add up to its price, however many deliveries it's spread over.
+fn Arrival.charge(self, skipped: Size, units: Size) -> Money {
+  claim result.units
+    == cents_for(@earlier_units + skipped + units, self) - cents_for(@earlier_units + skipped, self)
+  claim result >= 0 and is_within_a_cent(result, units, self)
+
+  start = @earlier_units + skipped
+  before = start * @case_price.units / @case_size
+  after = (start + units) * @case_price.units / @case_size
+  Money.units(after - before)
+}
+
+pub fn split(awaited: [Demand], arrival: Arrival) -> Split {
+  // Everyone is considered once, and gets no more than they're waiting for.
+  claim is_permutation(result.hand_outs.map(given => given.awaited), awaited)
+  claim every given in result.hand_outs { 0 <= given.units <= given.awaited.units }
+
+  // Every unit goes somewhere, and none is surplus while somebody goes without.
+  claim result.hand_outs.sum(given => given.units) + result.surplus == arrival.units
+  claim result.surplus >= 0
+  claim result.surplus == 0
+    or every given in result.hand_outs { given.units == given.awaited.units }
+
+  // Nobody gets a unit while someone who needs it sooner goes without.
+  claim every early in result.hand_outs {
+    every late in result.hand_outs {
+      if early.awaited.need_by.day_number() < late.awaited.need_by.day_number() and late.units > 0 {
+        early.units == early.awaited.units
+      }
+    }
+  }
+
+  // Each pays for their own units, and the charges add up to the price of what arrived.
+  claim every given in result.hand_outs { is_within_a_cent(given.charge, given.units, arrival) }
+  claim is_within_a_cent(result.surplus_charge, result.surplus, arrival)
+  claim result.hand_outs.sum(given => given.charge.units) + result.surplus_charge.units
+    == cents_for(arrival.earlier_units + arrival.units, arrival)
+      - cents_for(arrival.earlier_units, arrival)
+
+  var hand_outs = List<HandOut>(), handed_out = 0
+  queue = packing.in_turn(awaited)
+  for at, demand in queue {
+    invariant hand_outs.map(given => given.awaited) == queue[..at]
+    invariant every i in 0..at {
+      every j in 0..i {
+        hand_outs[i].units == 0 or hand_outs[j].units == queue[j].units
+      }
+    }
+
+    invariant hand_outs.sum(given => given.charge.units)
+      == cents_for(arrival.earlier_units + handed_out, arrival)
+        - cents_for(arrival.earlier_units, arrival)
+
+    units = min(demand.units, arrival.units - handed_out)
+    hand_outs.push(HandOut { awaited: demand, units, charge: arrival.charge(handed_out, units) })
+    handed_out += units
+  }
+
+  surplus = arrival.units - handed_out
+  Split { hand_outs, surplus, surplus_charge: arrival.charge(handed_out, surplus) }
+}
