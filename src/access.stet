@@ -1,10 +1,17 @@
-// Who is calling, and which rows they may reach.
+// Who is calling, and which rows they may reach. A statement can only take accounts and requests
+// from one of these functions.
 
 import json { Json }
 import keys
 import sql { Row }
 import server/auth
-import server/http
+import server/db { Tx }
+import server/http { SignedIn }
+import server/row
+import server/tables
+import server/verbs
+
+// ## Callers
 
 // In order of rank, since the library knows a role by its number.
 pub type Role = staff | manager | buyer | admin
@@ -14,13 +21,51 @@ pub Role is Row
 // The library's name for its highest rank is Staff, which here would mean those who ask for things.
 pub type Admin = http.Staff<Text>
 
+// A migration adds this account.
 pub const first_admin_id = 1
 
-// The first admin's token is a setting.
+data TokenOwner is Row { id: Int, role: Role }
+
+// The first admin's token is a setting. Every other is stored, as its hash.
 pub fn sign_in(request: http.SignInRequest, admin_token: keys.Key) -> auth.SignIn<Text> {
   proof = auth.verify_key("ADMIN_TOKEN", request.bearer(), admin_token) catch e {
     return auth.key_unavailable(e)
   }
 
-  auth.by_proof_lookup(proof, _ => :found("{first_admin_id}", Int(Role.admin)))
+  if proof is not none {
+    return auth.by_proof_lookup(proof, _ => :found("{first_admin_id}", Int(Role.admin)))
+  }
+
+  auth.by_hash(request.bearer(), hash => {
+    owner = Accounts.whole().find_by_token<TokenOwner>("token_hash", hash) else return :unknown
+    :found("{owner.id}", Int(owner.role))
+  })
+}
+
+// Anyone who's signed in, with their role and department as the request's transaction sees them.
+pub check Person { pub readonly id: Int, pub readonly department_id: Int?, role: Role }
+
+data Standing is Row { id: Int, department_id: Int?, role: Role }
+
+pub Person is verbs.Caller<Text> {
+  checks = ["account"]
+
+  fn admit(take by: SignedIn<Text>, _given: (), edit tx: Tx) -> Person {
+    id = by.id.to_int() else panic("sign_in gives an account's id")
+    found = row.required(tx.find<Standing>(Accounts.rows(), id))
+    Person { id, department_id: found.department_id, role: found.role }
+  }
+
+  fn rank(self) -> Int { Int(@role) }
+}
+
+// ## Tables
+
+pub type Accounts {}
+Accounts is tables.Shared { name = "account" }
+
+pub fn accounts(_: Admin) -> sql.Writable<Accounts, sql.Everyone> { Accounts.rows() }
+
+pub fn own_account(person: Person) -> sql.Rows<Accounts> {
+  Accounts.rows().where("id = {person.id}").read_only()
 }

@@ -14,5 +14,18 @@ pub Migrations is db.Schema {
       "create_department",
       "create table department (id bigserial primary key, name text not null unique)",
     ),
+    db.step(
+      "create_account",
+      """
+        create table account (
+          id bigserial primary key,
+          name text not null,
+          role text not null check (role in ('staff', 'manager', 'buyer', 'admin')),
+          department_id bigint references department,
+          token_hash bytea unique,
+          check (department_id is not null or role in ('buyer', 'admin')));
+        insert into account (name, role) values ('admin', 'admin')
+        """,
+    ),
   ]
 }

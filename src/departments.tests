@@ -12,5 +12,6 @@ test "the admin adds departments, each with a name of its own" {
     expect added.status() == 201 and added.text_at("name") == "Art"
     expect admin().post("/departments", `{"name":"Art"}`).text_at("code") == "name_taken"
     expect admin().post("/departments", `{"name":" "}`).status() == 400
+    expect admin().get("/departments").int_at("items.size") == 1
   })
 }

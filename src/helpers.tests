@@ -1,5 +1,6 @@
 // Steps that the scenes share. Scenes run the real server beside an empty database, on a simulated
 // network, with a clock that starts on 2027-03-01 at 09:00 UTC.
+import json
 import keys { FakeKeys }
 import server/db { Schema }
 import server/scenarios { TestClient, as_user }
@@ -21,3 +22,13 @@ pub fn with_token(name: Str, token: Str) -> TestClient {
 }
 
 pub fn admin() -> TestClient { with_token("admin", admin_token) }
+
+pub fn add_department(name: Str) -> Int {
+  admin().post("/departments", json.object().put("name", name).finish()).int_at("id")
+}
+
+pub fn add_person(name: Str, role: Str, department_id: Int?) -> TestClient {
+  body = json.object().put("name", name).put("role", role).put("department_id", department_id)
+  id = admin().post("/accounts", body.finish()).int_at("id")
+  with_token(name, admin().post("/accounts/{id}/token", "").text_at("token"))
+}

@@ -9,11 +9,13 @@ import server/config
 import server/db { Db, Tx }
 import server/http
 import ./access { Role }
+import ./accounts
 import ./database
 import ./departments
 
 fn add_routes(edit router: http.Router<Text>) {
   departments.add_routes(edit router)
+  accounts.add_routes(edit router)
   router.health("/healthz", () => true)
 }
 
