@@ -1,6 +1,7 @@
 // Who is calling, and which rows they may reach. A statement can only take accounts and requests
 // from one of these functions.
 
+import error
 import json { Json }
 import keys
 import sql { Row }
@@ -58,6 +59,23 @@ pub Person is verbs.Caller<Text> {
 
   fn rank(self) -> Int { Int(@role) }
 }
+
+// Someone who runs purchasing for every department. An admin may too.
+pub check Buyer { pub readonly person: Person }
+
+pub Buyer is verbs.Caller<Text> {
+  checks = ["buyer"]
+
+  fn admit(take by: SignedIn<Text>, _given: (), edit tx: Tx) -> Buyer {
+    person = Person.admit(by, (), edit tx)
+    if not person.is_buyer() { fail error.forbidden("Only a buyer may do that.") }
+    Buyer { person }
+  }
+
+  fn rank(self) -> Int { Int(@person.role) }
+}
+
+fn Person.is_buyer(self) -> Bool { @role is :buyer | :admin }
 
 // ## Tables
 

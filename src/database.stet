@@ -27,5 +27,23 @@ pub Migrations is db.Schema {
         insert into account (name, role) values ('admin', 'admin')
         """,
     ),
+    db.step(
+      "create_catalog",
+      """
+        create table supplier (
+          id bigserial primary key,
+          name text not null unique,
+          lead_days integer not null check (lead_days >= 0),
+          minimum_order numeric(20, 2) not null check (minimum_order >= 0));
+        create table item (
+          id bigserial primary key,
+          supplier_id bigint not null references supplier,
+          name text not null,
+          case_size bigint not null check (case_size > 0),
+          case_price numeric(20, 2) not null check (case_price > 0),
+          is_available boolean not null,
+          unique (supplier_id, name))
+        """,
+    ),
   ]
 }

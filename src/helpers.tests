@@ -5,6 +5,7 @@ import keys { FakeKeys }
 import server/db { Schema }
 import server/scenarios { TestClient, as_user }
 import server/test_db
+import ./amounts { Money }
 import ./database
 import ./main
 
@@ -31,4 +32,14 @@ pub fn add_person(name: Str, role: Str, department_id: Int?) -> TestClient {
   body = json.object().put("name", name).put("role", role).put("department_id", department_id)
   id = admin().post("/accounts", body.finish()).int_at("id")
   with_token(name, admin().post("/accounts/{id}/token", "").text_at("token"))
+}
+
+pub fn add_supplier(name: Str, lead_days: Int, minimum_order: Money) -> Int {
+  body = json.object().put("name", name).put("lead_days", lead_days)
+  admin().post("/suppliers", body.put("minimum_order", minimum_order).finish()).int_at("id")
+}
+
+pub fn add_item(supplier_id: Int, name: Str, case_size: Int, case_price: Money) -> Int {
+  body = json.object().put("name", name).put("case_size", case_size).put("case_price", case_price)
+  admin().post("/suppliers/{supplier_id}/items", body.finish()).int_at("id")
 }

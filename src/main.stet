@@ -12,10 +12,14 @@ import ./access { Role }
 import ./accounts
 import ./database
 import ./departments
+import ./items
+import ./suppliers
 
 fn add_routes(edit router: http.Router<Text>) {
   departments.add_routes(edit router)
   accounts.add_routes(edit router)
+  suppliers.add_routes(edit router)
+  items.add_routes(edit router)
   router.health("/healthz", () => true)
 }
 

@@ -1,0 +1,52 @@
+// Suppliers and their terms. Anyone may read them, and buyers keep them up to date.
+import error
+import json { Json }
+import sql { Row }
+import server/db { Page, Tx }
+import server/http { Created, SignedIn }
+import server/row
+import server/verbs { Verbs }
+import ./access { Buyer }
+import ./amounts { LeadDays, MinimumOrder }
+import ./fields { Name, Paging }
+import ./replies { Saved, saved }
+
+pub fn add_routes(edit router: http.Router<Text>) {
+  router.read("GET /suppliers", list_suppliers)
+  router.change_then("POST /suppliers", add_supplier, show_added)
+  router.change_then("PATCH /suppliers/:id", change_supplier, show_changed)
+}
+
+data Supplier is Json, Row { id: Int, name: Text, lead_days: LeadDays, minimum_order: MinimumOrder }
+data Details is Json, Row { name: Name, lead_days: LeadDays, minimum_order: MinimumOrder }
+
+fn list_suppliers(_: SignedIn<Text>, paging: Paging) -> Page<Supplier> {
+  suppliers: sql.Rows<Supplier> = "select * from supplier"
+  db.page<Supplier>(suppliers, "id", paging.page())
+}
+
+// The table's unique key answers 409 if the name is taken.
+fn add_supplier(_: Buyer, edit tx: Tx, new: Details) -> Saved {
+  saved(row.required(tx.execute_one<Int>("""
+    insert into supplier (name, lead_days, minimum_order)
+    values ({new.name}, {new.lead_days}, {new.minimum_order}) returning id
+    """)))
+}
+
+fn change_supplier(_: Buyer, edit tx: Tx, id: Int, patch: http.Patch<Details>) -> Saved {
+  new = patch.applied_to(error.found(tx.one<Details>("select * from supplier where id = {id}")))
+  tx.execute("""
+    update supplier
+    set name = {new.name}, lead_days = {new.lead_days}, minimum_order = {new.minimum_order}
+    where id = {id}
+    """)
+  saved(id)
+}
+
+fn show_changed(_: Buyer, edit tx: Tx, id: Int) -> Supplier? {
+  tx.one<Supplier>("select * from supplier where id = {id}")
+}
+
+fn show_added(buyer: Buyer, edit tx: Tx, id: Int) -> Created<Supplier>? {
+  Created(try show_changed(buyer, edit tx, id))
+}
