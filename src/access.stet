@@ -87,3 +87,31 @@ pub fn accounts(_: Admin) -> sql.Writable<Accounts, sql.Everyone> { Accounts.row
 pub fn own_account(person: Person) -> sql.Rows<Accounts> {
   Accounts.rows().where("id = {person.id}").read_only()
 }
+
+pub data Named { id: Int, name: Text }
+pub Named is Row
+
+pub fn names() -> sql.Rows<Named> { "select id, name from {Accounts.rows()}" }
+
+pub type Requests {}
+
+Requests is tables.Shared {
+  name = "request"
+  fixed = ["requester_id", "department_id", "need_by"]
+}
+
+pub fn own_requests(person: Person) -> sql.Writable<Requests, sql.Everyone> {
+  Requests.rows().restrict_to("requester_id = {person.id}")
+}
+
+// Everyone sees their own requests, a manager their department's too, and a buyer all of them.
+pub fn visible_requests(person: Person) -> sql.Rows<Requests> {
+  rows = match person.role {
+    :staff => own_requests(person)
+    :manager => Requests.rows()
+      .where_any(["requester_id = {person.id}", "department_id = {person.department_id}"])
+    :buyer | :admin => Requests.rows()
+  }
+
+  rows.read_only()
+}

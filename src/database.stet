@@ -45,5 +45,28 @@ pub Migrations is db.Schema {
           unique (supplier_id, name))
         """,
     ),
+    db.step(
+      "create_request",
+      """
+        create table request (
+          id bigserial primary key,
+          requester_id bigint not null references account,
+          department_id bigint not null references department,
+          need_by date not null,
+          note text not null,
+          status text not null default 'submitted'
+            check (status in ('submitted', 'approved', 'rejected', 'canceled')),
+          submitted_at timestamptz not null default now());
+        create index request_by_requester on request (requester_id, id);
+        create index request_by_department on request (department_id, id);
+        create index request_by_status on request (status, id);
+        create table request_line (
+          request_id bigint not null references request,
+          item_id bigint not null references item,
+          quantity bigint not null check (quantity > 0),
+          unordered bigint not null check (unordered >= 0),
+          primary key (request_id, item_id))
+        """,
+    ),
   ]
 }

@@ -3,7 +3,7 @@
 import json
 import keys { FakeKeys }
 import server/db { Schema }
-import server/scenarios { TestClient, as_user }
+import server/scenarios { Reply, TestClient, as_user }
 import server/test_db
 import ./amounts { Money }
 import ./database
@@ -42,4 +42,39 @@ pub fn add_supplier(name: Str, lead_days: Int, minimum_order: Money) -> Int {
 pub fn add_item(supplier_id: Int, name: Str, case_size: Int, case_price: Money) -> Int {
   body = json.object().put("name", name).put("case_size", case_size).put("case_price", case_price)
   admin().post("/suppliers/{supplier_id}/items", body.finish()).int_at("id")
+}
+
+// Two departments, and a supplier that takes 5 days and has a minimum of 50.
+pub data Office {
+  ann: TestClient,  // staff in Art
+  meg: TestClient,  // Art's manager
+  bob: TestClient,  // staff in Biology
+  max: TestClient,  // Biology's manager
+  bea: TestClient,  // the buyer
+  acme: Int,
+  pens: Int,   // 12 for 30
+  paper: Int,  // 10 for 50
+}
+
+pub fn open_office() -> Office {
+  (art, biology) = (add_department("Art"), add_department("Biology"))
+  acme = add_supplier("Acme", 5, 50)
+  Office {
+    ann: add_person("ann", "staff", art),
+    meg: add_person("meg", "manager", art),
+    bob: add_person("bob", "staff", biology),
+    max: add_person("max", "manager", biology),
+    bea: add_person("bea", "buyer", none),
+    acme,
+    pens: add_item(acme, "Pens", 12, 30),
+    paper: add_item(acme, "Paper", 10, 50),
+  }
+}
+
+data Wanted is json.Json { item_id: Int, quantity: Int }
+
+// Each line is an item and a quantity.
+pub fn ask(person: TestClient, need_by: Str, lines: [(Int, Int)]) -> Reply {
+  wanted = lines.map(((item_id, quantity)) => Wanted { item_id, quantity })
+  person.post("/requests", json.object().put("need_by", need_by).put("lines", wanted).finish())
 }

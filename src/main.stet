@@ -13,6 +13,7 @@ import ./accounts
 import ./database
 import ./departments
 import ./items
+import ./requests
 import ./suppliers
 
 fn add_routes(edit router: http.Router<Text>) {
@@ -20,6 +21,7 @@ fn add_routes(edit router: http.Router<Text>) {
   accounts.add_routes(edit router)
   suppliers.add_routes(edit router)
   items.add_routes(edit router)
+  requests.add_routes(edit router)
   router.health("/healthz", () => true)
 }
 

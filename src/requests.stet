@@ -1,0 +1,121 @@
+// Staff submit requests, and follow what becomes of each line.
+import error
+import format
+import json { Json }
+import sql { Row }
+import time { Date }
+import server/db { Page, Tx }
+import server/http { Created }
+import server/row
+import server/verbs { Verbs }
+import ./access { Person }
+import ./amounts { Quantity }
+import ./fields { Note, Paging }
+import ./replies { Saved, saved }
+
+pub fn add_routes(edit router: http.Router<Text>) {
+  router.query("GET /requests", list_requests)
+  router.query("GET /requests/:id", show_request)
+  router.change_then("POST /requests", submit, show_submitted)
+}
+
+pub type Status = submitted | approved | rejected | canceled
+pub Status is Json
+pub Status is Row
+
+pub data Heading {
+  id: Int,
+  requester_id: Int,
+  requester: Text,
+  department_id: Int,
+  need_by: Date,
+  note: Text,
+  status: Status,
+  submitted_at: Moment,
+}
+
+pub Heading is Json
+pub Heading is Row
+
+pub data Line { item_id: Int, item: Text, quantity: Int, unordered: Int }
+pub Line is Json
+pub Line is Row
+
+pub data Request { heading: format.Flat<Heading>, lines: List<Line> }
+pub Request is Json
+
+// ## Reading
+
+fn headings(person: Person) -> sql.Rows<Heading> {
+  """
+    select request.*, person.name as requester
+    from {access.visible_requests(person)} join {access.names()} person on person.id = requester_id
+    """
+}
+
+data LineOf is Row { request_id: Int, line: Line }
+
+fn with_lines(edit tx: Tx, found: [Heading]) -> List<Request> {
+  lines = tx.all<LineOf>("""
+    select line.*, item.name as item
+    from request_line line join item on item.id = line.item_id
+    where line.request_id = any({found.map(heading => heading.id)}) order by line.item_id
+    """)
+
+  found.map(heading => Request {
+    heading: format.Flat(heading),
+    lines: lines.filter(each => each.request_id == heading.id).map(each => each.line),
+  })
+}
+
+data Filter is http.Query { status: Status? = none }
+
+fn list_requests(person: Person, edit tx: Tx, filter: Filter, paging: Paging) -> Page<Request> {
+  var rows = headings(person)
+  if filter.status is some(status) { rows = rows.where("status = {status}") }
+  page = tx.page<Heading>(rows, "id", paging.page())
+  Page { items: with_lines(edit tx, page.items), next: page.next }
+}
+
+pub fn find(person: Person, edit tx: Tx, id: Int) -> Request? {
+  heading = try tx.find<Heading>(headings(person), id)
+  with_lines(edit tx, [heading]).first()
+}
+
+fn show_request(person: Person, edit tx: Tx, id: Int) -> Request {
+  error.found(find(person, edit tx, id))
+}
+
+fn show_submitted(person: Person, edit tx: Tx, id: Int) -> Created<Request>? {
+  Created(try find(person, edit tx, id))
+}
+
+// ## Submitting
+
+data NewLine { item_id: Int, quantity: Quantity }
+type NewLines = List<NewLine> where 1 <= it.size <= 100
+data NewRequest is Json { need_by: Date, note: Note = "", lines: NewLines }
+
+fn submit(person: Person, edit tx: Tx, new: NewRequest) -> Saved {
+  department_id = person.department_id
+    else fail error.forbidden("Only someone in a department can ask for things.")
+  error.check(new.need_by >= time.date(Clock.now()), "The need-by date has passed.")
+
+  item_ids = new.lines.map(line => line.item_id)
+  error.check(Set.of(item_ids).size == item_ids.size, "An item is listed twice.")
+  available = tx.all<Int>("select id from item where id = any({item_ids}) and is_available")
+  error.check(available.size == item_ids.size, "An item is unknown, or is no longer available.")
+
+  id = row.required(tx.execute_one<Int>("""
+    insert into {access.own_requests(person)} (requester_id, department_id, need_by, note)
+    values ({person.id}, {department_id}, {new.need_by}, {new.note}) returning id
+    """))
+
+  tx.execute("""
+    insert into request_line (request_id, item_id, quantity, unordered)
+    select {id}, item_id, quantity, quantity
+    from unnest({item_ids}::bigint[], {new.lines.map(line => line.quantity)}::bigint[])
+      as line (item_id, quantity)
+    """)
+  saved(id)
+}
