@@ -44,7 +44,7 @@ pub fn sign_in(request: http.SignInRequest, admin_token: keys.Key) -> auth.SignI
 }
 
 // Anyone who's signed in, with their role and department as the request's transaction sees them.
-pub check Person { pub readonly id: Int, pub readonly department_id: Int?, role: Role }
+pub check Person { pub readonly id: Int, pub readonly department_id: Int?, pub readonly role: Role }
 
 data Standing is Row { id: Int, department_id: Int?, role: Role }
 
@@ -77,6 +77,20 @@ pub Buyer is verbs.Caller<Text> {
 
 fn Person.is_buyer(self) -> Bool { @role is :buyer | :admin }
 
+// An admin can stand in for a manager, as for the request of a department's only one.
+pub fn Person.may_decide(self, requester_id: Int, department_id: Int) -> Bool {
+  claim if result { @id != requester_id }
+  claim if result and @role != :admin { @role == :manager and @department_id == department_id }
+  claim if @role == :manager and @department_id == department_id and @id != requester_id { result }
+
+  if @id == requester_id { return false }
+  match @role {
+    :staff | :buyer => false
+    :manager => @department_id == department_id
+    :admin => true
+  }
+}
+
 // ## Tables
 
 pub type Accounts {}
@@ -105,13 +119,11 @@ pub fn own_requests(person: Person) -> sql.Writable<Requests, sql.Everyone> {
 }
 
 // Everyone sees their own requests, a manager their department's too, and a buyer all of them.
-pub fn visible_requests(person: Person) -> sql.Rows<Requests> {
-  rows = match person.role {
+pub fn visible_requests(person: Person) -> sql.Writable<Requests, sql.Everyone> {
+  match person.role {
     :staff => own_requests(person)
     :manager => Requests.rows()
       .where_any(["requester_id = {person.id}", "department_id = {person.department_id}"])
     :buyer | :admin => Requests.rows()
   }
-
-  rows.read_only()
 }

@@ -1,5 +1,6 @@
 // The tables, and the rules that the database keeps whichever route or job writes to them.
 import server/db
+import server/db_rules
 import server/idempotency_sql
 
 pub type Migrations {}
@@ -67,6 +68,23 @@ pub Migrations is db.Schema {
           unordered bigint not null check (unordered >= 0),
           primary key (request_id, item_id))
         """,
+    ),
+    db.step(
+      "add_decisions",
+      """
+        alter table request
+          add decided_by bigint references account,
+          add decided_at timestamptz,
+          add constraint decided_by_another check (decided_by <> requester_id),
+          add constraint decided_by_someone
+            check (status not in ('approved', 'rejected') or decided_by is not null);
+        alter table request_line add dropped bigint not null default 0 check (dropped >= 0)
+        """,
+    ),
+    db_rules.on_update(
+      "decision_is_final",
+      "request",
+      "old.status = 'submitted' or (old.status = 'approved' and new.status = 'canceled')",
     ),
   ]
 }

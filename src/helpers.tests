@@ -78,3 +78,8 @@ pub fn ask(person: TestClient, need_by: Str, lines: [(Int, Int)]) -> Reply {
   wanted = lines.map(((item_id, quantity)) => Wanted { item_id, quantity })
   person.post("/requests", json.object().put("need_by", need_by).put("lines", wanted).finish())
 }
+
+// Sends a request's approve, reject or cancel.
+pub fn act(person: TestClient, action: Str, request_id: Int) -> Reply {
+  person.post("/requests/{request_id}/{action}", "")
+}

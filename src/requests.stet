@@ -32,12 +32,14 @@ pub data Heading {
   note: Text,
   status: Status,
   submitted_at: Moment,
+  decided_by: Int?,
+  decided_at: Moment?,
 }
 
 pub Heading is Json
 pub Heading is Row
 
-pub data Line { item_id: Int, item: Text, quantity: Int, unordered: Int }
+pub data Line { item_id: Int, item: Text, quantity: Int, unordered: Int, dropped: Int }
 pub Line is Json
 pub Line is Row
 

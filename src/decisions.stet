@@ -1,0 +1,65 @@
+// A request is approved or rejected once, and can be canceled while some of it is still unordered.
+import error
+import sql { Row }
+import server/db { Tx }
+import server/http
+import server/verbs { Verbs }
+import ./access { Person }
+import ./replies { Saved, saved }
+import ./requests { Status }
+
+pub fn add_routes(edit router: http.Router<Text>) {
+  router.change_then("POST /requests/:id/approve", approve, requests.find)
+  router.change_then("POST /requests/:id/reject", reject, requests.find)
+  router.change_then("POST /requests/:id/cancel", cancel, requests.find)
+}
+
+data Case is Row { id: Int, requester_id: Int, department_id: Int, status: Status }
+
+fn approve(person: Person, edit tx: Tx, id: Int) -> Saved {
+  decide(person, edit tx, id, :approved)
+  saved(id)
+}
+
+fn reject(person: Person, edit tx: Tx, id: Int) -> Saved {
+  decide(person, edit tx, id, :rejected)
+  _ = drop_unordered(edit tx, id)
+  saved(id)
+}
+
+fn decide(person: Person, edit tx: Tx, id: Int, status: Status) {
+  rows = access.visible_requests(person)
+  case = error.found(tx.find<Case>(rows, id))
+  if not person.may_decide(case.requester_id, case.department_id) {
+    fail error.forbidden(
+      "A request is decided by a manager of its department who didn't submit it."
+    )
+  }
+
+  if case.status != :submitted {
+    fail error.conflict("It has already been decided or canceled.", code: "already_decided")
+  }
+
+  tx.must_change("""
+    update {rows} set status = {status}, decided_by = {person.id}, decided_at = now()
+    where id = {id}
+    """)
+}
+
+// Whoever can see a request can cancel it, so that one whose requester has left isn't bought.
+fn cancel(person: Person, edit tx: Tx, id: Int) -> Saved {
+  tx.must_change("update {access.visible_requests(person)} set status = 'canceled' where id = {id}")
+  if drop_unordered(edit tx, id) == 0 {
+    fail error.conflict("None of it is waiting to be ordered.", code: "nothing_to_cancel")
+  }
+
+  saved(id)
+}
+
+// Returns how many of the request's lines had anything to drop.
+fn drop_unordered(edit tx: Tx, request_id: Int) -> Int {
+  tx.execute_and_count("""
+    update request_line set dropped = dropped + unordered, unordered = 0
+    where request_id = {request_id} and unordered > 0
+    """)
+}

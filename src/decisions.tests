@@ -1,0 +1,60 @@
+import keys { KeyChecks }
+import tasks
+import server/scenarios
+import ./helpers { Office, act, admin, ask, open_office, test_keys, with_server }
+
+with scenarios
+with Keys, KeyChecks = test_keys()
+
+test "a request is decided once, by its own department's manager" {
+  with_server(() => {
+    Office { ann, meg, max, bea, pens, .. } = open_office()
+    id = ask(ann, "2027-03-20", [(pens, 3)]).int_at("id")
+    for action in ["approve", "reject"] {
+      expect [ann, bea, max].map(person => act(person, action, id).status()) == [403, 403, 404]
+    }
+
+    approved = act(meg, "approve", id)
+    expect approved.text_at("status") == "approved" and approved.int_at("lines.0.unordered") == 3
+    expect approved.int_at("decided_by") == meg.get("/me").int_at("id")
+    expect act(meg, "approve", id).status() == 409 and act(meg, "reject", id).status() == 409
+  })
+}
+
+test "a manager's own request needs someone else" {
+  with_server(() => {
+    Office { meg, pens, .. } = open_office()
+    id = ask(meg, "2027-03-20", [(pens, 3)]).int_at("id")
+    expect act(meg, "approve", id).status() == 403
+    expect act(admin(), "approve", id).status() == 200
+  })
+}
+
+test "rejecting or canceling drops the units for good" {
+  with_server(() => {
+    Office { ann, meg, bob, pens, .. } = open_office()
+    ids = [3, 4, 5].map(units => ask(ann, "2027-03-20", [(pens, units)]).int_at("id"))
+    expect act(bob, "cancel", ids[0]).status() == 404
+    expect act(ann, "cancel", ids[0]).int_at("lines.0.dropped") == 3
+    expect act(meg, "reject", ids[1]).int_at("lines.0.dropped") == 4
+    expect act(meg, "approve", ids[2]).status() == 200
+    expect act(meg, "cancel", ids[2]).int_at("lines.0.dropped") == 5
+
+    for id in ids {
+      expect act(meg, "approve", id).status() == 409 and act(ann, "cancel", id).status() == 409
+    }
+
+    expect ann.get("/requests/{ids[1]}").text_at("status") == "rejected"
+  })
+}
+
+test "of an approval and a rejection at once, only one counts" {
+  with_server(() => {
+    Office { ann, meg, pens, .. } = open_office()
+    id = ask(ann, "2027-03-20", [(pens, 3)]).int_at("id")
+    statuses = tasks.map(["approve", "reject"], action => act(meg, action, id).status())
+    expect statuses.sorted() == [200, 409]
+    expect ann.get("/requests/{id}").int_at("lines.0.unordered")
+      == if statuses[0] == 200 { 3 } else { 0 }
+  })
+}
