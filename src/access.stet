@@ -127,3 +127,6 @@ pub fn visible_requests(person: Person) -> sql.Writable<Requests, sql.Everyone> 
     :buyer | :admin => Requests.rows()
   }
 }
+
+// Pooling is across departments. package.stet says which modules may call this.
+pub fn all_requests() -> sql.Rows<Requests> { Requests.rows().read_only() }

@@ -86,5 +86,72 @@ pub Migrations is db.Schema {
       "request",
       "old.status = 'submitted' or (old.status = 'approved' and new.status = 'canceled')",
     ),
+    // A share is one request's units in an order's line. `awaited` counts those still to come.
+    db.step(
+      "create_order",
+      """
+        create table purchase_order (
+          id bigserial primary key,
+          supplier_id bigint not null references supplier,
+          status text not null default 'open' check (status in ('open', 'delivered', 'closed')),
+          placed_by bigint references account,
+          placed_on date not null,
+          expected_on date not null);
+        create index order_by_status on purchase_order (status, id);
+        create index order_by_supplier on purchase_order (supplier_id, id);
+        create table order_line (
+          order_id bigint not null references purchase_order,
+          item_id bigint not null references item,
+          cases bigint not null check (cases > 0),
+          case_size bigint not null check (case_size > 0),
+          case_price numeric(20, 2) not null check (case_price > 0),
+          surplus bigint not null check (surplus >= 0),
+          primary key (order_id, item_id));
+        create table share (
+          order_id bigint not null,
+          item_id bigint not null,
+          request_id bigint not null,
+          first_unit bigint not null check (first_unit >= 0),
+          units bigint not null check (units > 0),
+          awaited bigint not null check (awaited >= 0),
+          received bigint not null default 0 check (received >= 0),
+          check (awaited + received <= units),
+          primary key (order_id, item_id, request_id),
+          unique (order_id, item_id, first_unit),
+          foreign key (order_id, item_id) references order_line,
+          foreign key (request_id, item_id) references request_line);
+        create index share_by_request on share (request_id, item_id);
+        create index line_in_pool on request_line (item_id) where unordered > 0
+        """,
+    ),
+    db_rules.always(
+      "cases_are_accounted_for",
+      "order_line",
+      """
+        cases * case_size = surplus + (select coalesce(sum(units), 0) from share
+          where order_id = order_line.order_id and item_id = order_line.item_id)
+        """,
+    ),
+    db_rules.always(
+      "requests_are_accounted_for",
+      "request_line",
+      """
+        quantity = unordered + dropped + (select coalesce(sum(awaited + received), 0) from share
+          where request_id = request_line.request_id and item_id = request_line.item_id)
+        """,
+    ),
+    db_rules.on_insert(
+      "only_approved_is_ordered",
+      "share",
+      "exists (select 1 from request where id = new.request_id and status = 'approved')",
+    ),
+    db_rules.on_insert(
+      "order_meets_minimum",
+      "purchase_order",
+      """
+        (select sum(cases * case_price) from order_line where order_id = new.id)
+          >= (select minimum_order from supplier where id = new.supplier_id)
+        """,
+    ),
   ]
 }

@@ -83,3 +83,18 @@ pub fn ask(person: TestClient, need_by: Str, lines: [(Int, Int)]) -> Reply {
 pub fn act(person: TestClient, action: Str, request_id: Int) -> Reply {
   person.post("/requests/{request_id}/{action}", "")
 }
+
+// Submits a request that the admin then approves, and returns its id.
+pub fn approved(person: TestClient, need_by: Str, lines: [(Int, Int)]) -> Int {
+  id = ask(person, need_by, lines).int_at("id")
+  expect act(admin(), "approve", id).status() == 200
+  id
+}
+
+pub fn order_now(supplier_id: Int) -> Reply { admin().post("/suppliers/{supplier_id}/orders", "") }
+
+// Returns the unordered, on-order and dropped units of a request's first line.
+pub fn progress(request_id: Int) -> List<Int> {
+  reply = admin().get("/requests/{request_id}")
+  ["unordered", "on_order", "dropped"].map(name => reply.int_at("lines.0.{name}"))
+}

@@ -14,6 +14,7 @@ import ./database
 import ./decisions
 import ./departments
 import ./items
+import ./orders
 import ./requests
 import ./suppliers
 
@@ -24,6 +25,7 @@ fn add_routes(edit router: http.Router<Text>) {
   items.add_routes(edit router)
   requests.add_routes(edit router)
   decisions.add_routes(edit router)
+  orders.add_routes(edit router)
   router.health("/healthz", () => true)
 }
 

@@ -1,15 +1,18 @@
 // Decides what to order from one supplier, and what to keep waiting for more demand.
+import sql { Row }
 import time { Date }
 import ./amounts { CasePrice, CaseSize, LeadDays, MinimumOrder, Money, Quantity }
 
 // The units of an approved request's line that haven't been ordered.
 pub data Demand { request_id: Int, need_by: Date, units: Quantity }
+pub Demand is Row
 
 // All of the demand for one item.
 pub data Pool { item_id: Int, case_size: CaseSize, case_price: CasePrice, demands: List<Demand> }
   where demands.size > 0
 
 pub data Terms { lead_days: LeadDays, minimum_order: MinimumOrder }
+pub Terms is Row
 
 // The cases that an order has of one item. Whatever the pool doesn't need is surplus.
 pub data Line { pool: Pool, cases: Int }

@@ -39,7 +39,16 @@ pub data Heading {
 pub Heading is Json
 pub Heading is Row
 
-pub data Line { item_id: Int, item: Text, quantity: Int, unordered: Int, dropped: Int }
+// The last fields add up to the quantity.
+pub data Line {
+  item_id: Int,
+  item: Text,
+  quantity: Int,
+  unordered: Int,
+  on_order: Int,
+  dropped: Int,
+}
+
 pub Line is Json
 pub Line is Row
 
@@ -59,7 +68,9 @@ data LineOf is Row { request_id: Int, line: Line }
 
 fn with_lines(edit tx: Tx, found: [Heading]) -> List<Request> {
   lines = tx.all<LineOf>("""
-    select line.*, item.name as item
+    select line.*, item.name as item,
+      (select coalesce(sum(awaited), 0)::bigint from share
+        where request_id = line.request_id and item_id = line.item_id) as on_order
     from request_line line join item on item.id = line.item_id
     where line.request_id = any({found.map(heading => heading.id)}) order by line.item_id
     """)

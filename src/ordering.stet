@@ -1,0 +1,104 @@
+// Reads a supplier's pool, and saves the order that pooling.stet plans from it.
+import sql { Row }
+import time { Date }
+import server/db { Tx }
+import server/row
+import ./access { Buyer }
+import ./amounts { CasePrice, CaseSize }
+import ./packing
+import ./pooling { Demand, Line, Pool, Terms }
+
+// Orders everything that's approved for a supplier. Returns the order's id, or none if nothing is.
+pub fn order_all(buyer: Buyer, edit tx: Tx, supplier_id: Int, terms: Terms) -> Int? {
+  lines = pooling.plan_all(read_pools(edit tx, supplier_id), terms.minimum_order)
+  if lines.is_empty() { return none }
+  place(edit tx, supplier_id, terms, lines, time.date(Clock.now()), placed_by: buyer.person.id)
+}
+
+pub fn find_terms(edit tx: Tx, supplier_id: Int) -> Terms? {
+  tx.one<Terms>("select lead_days, minimum_order from supplier where id = {supplier_id}")
+}
+
+data Pooled is Row { item_id: Int, case_size: CaseSize, case_price: CasePrice, demand: Demand }
+
+fn read_pools(edit tx: Tx, supplier_id: Int) -> List<Pool> {
+  rows = tx.all<Pooled>("""
+    select line.item_id, item.case_size, item.case_price,
+      line.request_id, request.need_by, line.unordered as units
+    from item
+      join request_line line on line.item_id = item.id
+      join {access.all_requests()} on request.id = line.request_id
+    where item.supplier_id = {supplier_id} and line.unordered > 0 and request.status = 'approved'
+    order by line.item_id
+    """)
+
+  rows.chunks_by(each => each.item_id).map(same => Pool {
+    item_id: same[0].item_id,
+    case_size: same[0].case_size,
+    case_price: same[0].case_price,
+    demands: same.map(each => each.demand),
+  })
+}
+
+// An order keeps its own case sizes and prices, since the catalog's may change.
+data NewLine is Row {
+  order_id: Int,
+  item_id: Int,
+  cases: Int,
+  case_size: CaseSize,
+  case_price: CasePrice,
+  surplus: Int,
+}
+
+data NewShare is Row {
+  order_id: Int,
+  item_id: Int,
+  request_id: Int,
+  first_unit: Int,
+  units: Int,
+  awaited: Int,
+}
+
+fn place(
+  edit tx: Tx,
+  supplier_id: Int,
+  terms: Terms,
+  lines: [Line],
+  today: Date,
+  placed_by: Int?,
+) -> Int {
+  order_id = row.required(tx.execute_one<Int>("""
+    insert into purchase_order (supplier_id, placed_by, placed_on, expected_on)
+    values ({supplier_id}, {placed_by}, {today}, {today}::date + {terms.lead_days}::int)
+    returning id
+    """))
+
+  _ = tx.insert_all_into("order_line", lines.map(line => NewLine {
+    order_id,
+    item_id: line.pool.item_id,
+    cases: line.cases,
+    case_size: line.pool.case_size,
+    case_price: line.pool.case_price,
+    surplus: line.surplus(),
+  }))
+
+  _ = tx.insert_all_into("share", lines.flat_map(line => shares_of(order_id, line.pool)))
+  tx.execute("""
+    update request_line line set unordered = unordered - share.units
+    from share
+    where share.order_id = {order_id}
+      and line.request_id = share.request_id and line.item_id = share.item_id
+    """)
+  order_id
+}
+
+fn shares_of(order_id: Int, pool: Pool) -> List<NewShare> {
+  packing.pack(pool.demands).map(share => NewShare {
+    order_id,
+    item_id: pool.item_id,
+    request_id: share.demand.request_id,
+    first_unit: share.first_unit,
+    units: share.demand.units,
+    awaited: share.demand.units,
+  })
+}

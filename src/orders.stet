@@ -1,0 +1,88 @@
+// Buyers read the purchase orders, and can place one early.
+import error
+import format
+import json { Json }
+import sql { Row }
+import time { Date }
+import server/db { Page, Tx }
+import server/http { Created }
+import server/verbs { Verbs }
+import ./access { Buyer }
+import ./amounts { Money }
+import ./fields { Paging }
+import ./ordering
+import ./replies { Saved, saved }
+
+pub fn add_routes(edit router: http.Router<Text>) {
+  router.query("GET /orders", list_orders)
+  router.query("GET /orders/:id", show_order)
+  router.change_then("POST /suppliers/:supplier_id/orders", order_now, show_placed)
+}
+
+pub type Status = open | delivered | closed
+pub Status is Json
+pub Status is Row
+
+data Heading is Json, Row {
+  id: Int,
+  supplier_id: Int,
+  supplier: Text,
+  status: Status,
+  placed_by: Int?,  // It's none if the service placed the order.
+  placed_on: Date,
+  expected_on: Date,
+  total: Money,
+}
+
+data Line is Json, Row {
+  item_id: Int,
+  item: Text,
+  cases: Int,
+  case_size: Int,
+  case_price: Money,
+  assigned: Int,
+  surplus: Int,
+}
+
+data Order is Json { heading: format.Flat<Heading>, lines: List<Line> }
+
+fn headings(_: Buyer) -> sql.Rows<Heading> {
+  """
+    select placed.*, supplier.name as supplier,
+      (select coalesce(sum(cases * case_price), 0) from order_line where order_id = placed.id) as total
+    from purchase_order placed join supplier on supplier.id = placed.supplier_id
+    """
+}
+
+data Filter is http.Query { status: Status? = none, supplier_id: Int? = none }
+
+fn list_orders(buyer: Buyer, edit tx: Tx, filter: Filter, paging: Paging) -> Page<Heading> {
+  var rows = headings(buyer)
+  if filter.status is some(status) { rows = rows.where("status = {status}") }
+  if filter.supplier_id is some(id) { rows = rows.where("supplier_id = {id}") }
+  tx.page<Heading>(rows, "id", paging.page())
+}
+
+fn find(buyer: Buyer, edit tx: Tx, id: Int) -> Order? {
+  heading = try tx.find<Heading>(headings(buyer), id)
+  lines = tx.all<Line>("""
+    select line.*, item.name as item, line.cases * line.case_size - line.surplus as assigned
+    from order_line line join item on item.id = line.item_id
+    where line.order_id = {id} order by line.item_id
+    """)
+
+  Order { heading: format.Flat(heading), lines }
+}
+
+fn show_order(buyer: Buyer, edit tx: Tx, id: Int) -> Order { error.found(find(buyer, edit tx, id)) }
+
+fn order_now(buyer: Buyer, edit tx: Tx, supplier_id: Int) -> Saved {
+  terms = error.found(ordering.find_terms(edit tx, supplier_id))
+  id = ordering.order_all(buyer, edit tx, supplier_id, terms)
+    else fail error.conflict("Nothing is waiting to be ordered.", code: "nothing_to_order")
+  saved(id)
+}
+
+fn show_placed(buyer: Buyer, edit tx: Tx, id: Int) -> Created<Order>? {
+  Created(try find(buyer, edit tx, id))
+}
