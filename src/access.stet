@@ -8,6 +8,7 @@ import sql { Row }
 import server/auth
 import server/db { Tx }
 import server/http { SignedIn }
+import server/jobs_sql
 import server/row
 import server/tables
 import server/verbs
@@ -130,3 +131,12 @@ pub fn visible_requests(person: Person) -> sql.Writable<Requests, sql.Everyone> 
 
 // Pooling is across departments. package.stet says which modules may call this.
 pub fn all_requests() -> sql.Rows<Requests> { Requests.rows().read_only() }
+
+pub type Reviews {}
+Reviews is tables.Shared { name = "review" }
+
+pub fn reviews() -> sql.Writable<Reviews, sql.Everyone> { Reviews.rows() }
+
+pub fn review_times() -> jobs_sql.Times<Reviews, tables.Nobody> {
+  jobs_sql.times(Reviews.whole(), "due_at", key: "supplier_id")
+}

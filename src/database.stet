@@ -2,6 +2,7 @@
 import server/db
 import server/db_rules
 import server/idempotency_sql
+import server/jobs_sql
 
 pub type Migrations {}
 
@@ -151,6 +152,17 @@ pub Migrations is db.Schema {
       """
         (select sum(cases * case_price) from order_line where order_id = new.id)
           >= (select minimum_order from supplier where id = new.supplier_id)
+        """,
+    ),
+    jobs_sql.create_calls_table,
+    db.step(
+      "create_review",
+      """
+        create table review (
+          supplier_id bigint primary key references supplier,
+          due_at timestamptz not null);
+        create index review_by_time on review (due_at, supplier_id);
+        insert into review select id, now() from supplier
         """,
     ),
   ]

@@ -1,12 +1,14 @@
 // A request is approved or rejected once, and can be canceled while some of it is still unordered.
 import error
 import sql { Row }
+import time { Date }
 import server/db { Tx }
 import server/http
 import server/verbs { Verbs }
 import ./access { Person }
 import ./replies { Saved, saved }
 import ./requests { Status }
+import ./reviews
 
 pub fn add_routes(edit router: http.Router<Text>) {
   router.change_then("POST /requests/:id/approve", approve, requests.find)
@@ -14,20 +16,21 @@ pub fn add_routes(edit router: http.Router<Text>) {
   router.change_then("POST /requests/:id/cancel", cancel, requests.find)
 }
 
-data Case is Row { id: Int, requester_id: Int, department_id: Int, status: Status }
+data Case is Row { id: Int, requester_id: Int, department_id: Int, need_by: Date, status: Status }
 
 fn approve(person: Person, edit tx: Tx, id: Int) -> Saved {
-  decide(person, edit tx, id, :approved)
+  case = decide(person, edit tx, id, :approved)
+  reviews.review_for_request(edit tx, id, case.need_by)
   saved(id)
 }
 
 fn reject(person: Person, edit tx: Tx, id: Int) -> Saved {
-  decide(person, edit tx, id, :rejected)
+  _ = decide(person, edit tx, id, :rejected)
   _ = drop_unordered(edit tx, id)
   saved(id)
 }
 
-fn decide(person: Person, edit tx: Tx, id: Int, status: Status) {
+fn decide(person: Person, edit tx: Tx, id: Int, status: Status) -> Case {
   rows = access.visible_requests(person)
   case = error.found(tx.find<Case>(rows, id))
   if not person.may_decide(case.requester_id, case.department_id) {
@@ -44,6 +47,7 @@ fn decide(person: Person, edit tx: Tx, id: Int, status: Status) {
     update {rows} set status = {status}, decided_by = {person.id}, decided_at = now()
     where id = {id}
     """)
+  case
 }
 
 // Whoever can see a request can cancel it, so that one whose requester has left isn't bought.

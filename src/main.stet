@@ -16,6 +16,7 @@ import ./departments
 import ./items
 import ./orders
 import ./requests
+import ./reviews
 import ./suppliers
 
 fn add_routes(edit router: http.Router<Text>) {
@@ -26,6 +27,7 @@ fn add_routes(edit router: http.Router<Text>) {
   requests.add_routes(edit router)
   decisions.add_routes(edit router)
   orders.add_routes(edit router)
+  router.background(reviews.run_daily)
   router.health("/healthz", () => true)
 }
 

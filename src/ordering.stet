@@ -8,6 +8,15 @@ import ./amounts { CasePrice, CaseSize }
 import ./packing
 import ./pooling { Demand, Line, Pool, Terms }
 
+// Places a supplier's order if any of its pool can't wait past today.
+pub fn order_due(edit tx: Tx, supplier_id: Int, today: Date) {
+  terms = row.required(find_terms(edit tx, supplier_id))
+  lines = pooling.plan_due(read_pools(edit tx, supplier_id), terms, today)
+  if not lines.is_empty() {
+    _ = place(edit tx, supplier_id, terms, lines, today, placed_by: none)
+  }
+}
+
 // Orders everything that's approved for a supplier. Returns the order's id, or none if nothing is.
 pub fn order_all(buyer: Buyer, edit tx: Tx, supplier_id: Int, terms: Terms) -> Int? {
   lines = pooling.plan_all(read_pools(edit tx, supplier_id), terms.minimum_order)

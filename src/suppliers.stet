@@ -10,6 +10,7 @@ import ./access { Buyer }
 import ./amounts { LeadDays, MinimumOrder }
 import ./fields { Name, Paging }
 import ./replies { Saved, saved }
+import ./reviews
 
 pub fn add_routes(edit router: http.Router<Text>) {
   router.read("GET /suppliers", list_suppliers)
@@ -27,10 +28,13 @@ fn list_suppliers(_: SignedIn<Text>, paging: Paging) -> Page<Supplier> {
 
 // The table's unique key answers 409 if the name is taken.
 fn add_supplier(_: Buyer, edit tx: Tx, new: Details) -> Saved {
-  saved(row.required(tx.execute_one<Int>("""
+  id = row.required(tx.execute_one<Int>("""
     insert into supplier (name, lead_days, minimum_order)
     values ({new.name}, {new.lead_days}, {new.minimum_order}) returning id
-    """)))
+    """))
+
+  reviews.review(edit tx, id)  // This begins its daily reviews.
+  saved(id)
 }
 
 fn change_supplier(_: Buyer, edit tx: Tx, id: Int, patch: http.Patch<Details>) -> Saved {
@@ -40,6 +44,8 @@ fn change_supplier(_: Buyer, edit tx: Tx, id: Int, patch: http.Patch<Details>) -
     set name = {new.name}, lead_days = {new.lead_days}, minimum_order = {new.minimum_order}
     where id = {id}
     """)
+
+  reviews.review(edit tx, id)  // A longer lead time may leave no time to wait.
   saved(id)
 }
 

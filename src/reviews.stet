@@ -1,0 +1,52 @@
+// Sees that nothing is held past its last safe day. Each supplier's pool is reviewed at the start
+// of every day, and also by any change that could bring a last safe day before that review.
+import sql { Row }
+import time { Date }
+import server/db { Tx }
+import ./access
+import ./amounts { LeadDays }
+import ./ordering
+import ./pooling
+
+// Each review is a transaction of its own, which one copy of the server runs. One that was missed
+// while the service was down runs as it starts.
+pub fn run_daily() { access.review_times().when_due(review_on_time) }
+
+fn review_on_time(_: Text, edit tx: Tx, supplier_id: Str) {
+  review(edit tx, supplier_id.to_int() else panic("a supplier's id is a number"))
+}
+
+// Orders whatever can't wait for tomorrow, and sets the next review for then.
+pub fn review(edit tx: Tx, supplier_id: Int) {
+  today = time.date(Clock.now())
+  ordering.order_due(edit tx, supplier_id, today)
+
+  // This can move the time back, as on a copy whose clock hasn't reached midnight. That's meant:
+  // what it has left waiting is then reviewed again.
+  tx.execute("""
+    insert into {access.reviews()} (supplier_id, due_at)
+    values ({supplier_id}, {today.start_of_day() + 24h})
+    on conflict (supplier_id) do update set due_at = excluded.due_at
+    """)
+}
+
+data Source is Row { supplier_id: Int, lead_days: LeadDays, due_at: Moment }
+
+// Reviews those of a newly approved request's suppliers whose next review would be too late for it.
+// The other pools aren't read, so approvals seldom conflict with each other.
+pub fn review_for_request(edit tx: Tx, request_id: Int, need_by: Date) {
+  sources = tx.all<Source>("""
+    select review.supplier_id, supplier.lead_days, review.due_at
+    from supplier join {access.reviews()} on review.supplier_id = supplier.id
+    where supplier.id in (
+      select item.supplier_id from request_line line join item on item.id = line.item_id
+      where line.request_id = {request_id})
+    order by supplier.id
+    """)
+
+  for source in sources {
+    if pooling.last_safe_day(need_by, source.lead_days) < time.date(source.due_at).day_number() {
+      review(edit tx, source.supplier_id)
+    }
+  }
+}
