@@ -10,6 +10,7 @@ import server/db { Db, Tx }
 import server/http
 import ./access { Role }
 import ./accounts
+import ./cases
 import ./database
 import ./decisions
 import ./departments
@@ -28,6 +29,7 @@ fn add_routes(edit router: http.Router<Text>) {
   decisions.add_routes(edit router)
   orders.add_routes(edit router)
   router.background(reviews.run_daily)
+  cases.add_routes(edit router)
   router.health("/healthz", () => true)
 }
 
