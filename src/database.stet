@@ -165,5 +165,72 @@ pub Migrations is db.Schema {
         insert into review select id, now() from supplier
         """,
     ),
+    // A hand-out is also the charge to its request's department.
+    db.step(
+      "create_delivery",
+      """
+        alter table order_line
+          add received bigint not null default 0 check (received between 0 and cases * case_size);
+        create table delivery (
+          id bigserial primary key,
+          order_id bigint not null references purchase_order,
+          reference text not null,
+          received_by bigint not null references account,
+          received_on date not null,
+          unique (order_id, reference));
+        create index delivery_by_day on delivery (received_on);
+        create table delivery_line (
+          delivery_id bigint not null references delivery,
+          order_id bigint not null,
+          item_id bigint not null,
+          units bigint not null check (units > 0),
+          surplus bigint not null check (surplus >= 0),
+          surplus_charge numeric(20, 2) not null check (surplus_charge >= 0),
+          primary key (delivery_id, item_id),
+          foreign key (order_id, item_id) references order_line);
+        create index delivery_line_by_order on delivery_line (order_id, item_id);
+        create table hand_out (
+          id bigserial primary key,
+          delivery_id bigint not null,
+          order_id bigint not null,
+          item_id bigint not null,
+          request_id bigint not null,
+          units bigint not null check (units > 0),
+          charge numeric(20, 2) not null check (charge >= 0),
+          unique (delivery_id, item_id, request_id),
+          foreign key (delivery_id, item_id) references delivery_line,
+          foreign key (order_id, item_id, request_id) references share);
+        create index hand_out_by_share on hand_out (order_id, item_id, request_id);
+        create index hand_out_by_request on hand_out (request_id)
+        """,
+    ),
+    db_rules.always(
+      "deliveries_are_accounted_for",
+      "delivery_line",
+      """
+        units = surplus + (select coalesce(sum(units), 0) from hand_out
+          where delivery_id = delivery_line.delivery_id and item_id = delivery_line.item_id)
+        """,
+    ),
+    db_rules.always(
+      "received_was_handed_out",
+      "share",
+      """
+        received = (select coalesce(sum(units), 0) from hand_out
+          where order_id = share.order_id and item_id = share.item_id
+            and request_id = share.request_id)
+        """,
+    ),
+    db_rules.always(
+      "charges_add_up",
+      "order_line",
+      """
+        div(received * case_price * 100, case_size) * 0.01
+          = (select coalesce(sum(charge), 0) from hand_out
+              where order_id = order_line.order_id and item_id = order_line.item_id)
+          + (select coalesce(sum(surplus_charge), 0) from delivery_line
+              where order_id = order_line.order_id and item_id = order_line.item_id)
+        """,
+    ),
   ]
 }

@@ -98,3 +98,16 @@ pub fn progress(request_id: Int) -> List<Int> {
   reply = admin().get("/requests/{request_id}")
   ["unordered", "on_order", "dropped"].map(name => reply.int_at("lines.0.{name}"))
 }
+
+data Arrived is json.Json { item_id: Int, units: Int }
+
+// Each line is an item and a number of units.
+pub fn deliver(buyer: TestClient, order_id: Int, reference: Str, lines: [(Int, Int)]) -> Reply {
+  arrived = lines.map(((item_id, units)) => Arrived { item_id, units })
+  body = json.object().put("reference", reference).put("lines", arrived).finish()
+  buyer.post("/orders/{order_id}/deliveries", body)
+}
+
+pub fn received(request_id: Int) -> Int {
+  admin().get("/requests/{request_id}").int_at("lines.0.received")
+}

@@ -13,6 +13,7 @@ import ./accounts
 import ./cases
 import ./database
 import ./decisions
+import ./deliveries
 import ./departments
 import ./items
 import ./orders
@@ -30,6 +31,7 @@ fn add_routes(edit router: http.Router<Text>) {
   orders.add_routes(edit router)
   router.background(reviews.run_daily)
   cases.add_routes(edit router)
+  deliveries.add_routes(edit router)
   router.health("/healthz", () => true)
 }
 

@@ -24,7 +24,7 @@ test "an order pools what's approved for its supplier into whole cases" {
     expect order.json_at("lines")
       == concat([
         `[{"item_id":1,"item":"Pens","cases":2,"case_size":12,"case_price":30.00,`,
-        `"assigned":15,"surplus":9}]`,
+        `"assigned":15,"surplus":9,"received":0}]`,
       ]).utf8_lossy()
 
     expect progress(first) == [0, 7, 0] and progress(undecided) == [20, 0, 0]

@@ -42,6 +42,7 @@ data Line is Json, Row {
   case_price: Money,
   assigned: Int,
   surplus: Int,
+  received: Int,
 }
 
 data Order is Json { heading: format.Flat<Heading>, lines: List<Line> }
@@ -85,4 +86,15 @@ fn order_now(buyer: Buyer, edit tx: Tx, supplier_id: Int) -> Saved {
 
 fn show_placed(buyer: Buyer, edit tx: Tx, id: Int) -> Created<Order>? {
   Created(try find(buyer, edit tx, id))
+}
+
+// Fails with 404 if there's no such order.
+pub fn status_of(edit tx: Tx, id: Int) -> Status {
+  error.found(tx.one<Status>("select status from purchase_order where id = {id}"))
+}
+
+pub fn check_open(edit tx: Tx, id: Int) {
+  if status_of(edit tx, id) != :open {
+    fail error.conflict("Nothing more is expected on that order.", code: "not_open")
+  }
 }

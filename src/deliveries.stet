@@ -1,0 +1,147 @@
+// Buyers record what arrives. Each delivery is shared out and charged in the same transaction.
+import error
+import format
+import json { Json }
+import sql { Row }
+import time { Date }
+import server/db { Page, Tx }
+import server/http { Created }
+import server/verbs { Verbs }
+import ./access { Buyer }
+import ./amounts { CasePrice, CaseSize, Money }
+import ./fields { Name, Paging }
+import ./orders
+import ./pooling { Demand }
+import ./replies { Saved, saved }
+import ./sharing { Arrival }
+
+pub fn add_routes(edit router: http.Router<Text>) {
+  router.query("GET /orders/:order_id/deliveries", list_deliveries)
+  router.change_then("POST /orders/:order_id/deliveries", receive, show_received)
+}
+
+// ## Recording
+
+type Units = Size where it >= 1
+data NewLine { item_id: Int, units: Units }
+type NewLines = List<NewLine> where 1 <= it.size <= 1000
+
+// The reference is the supplier's own, from the delivery note. It stops two people from recording
+// the same delivery.
+data NewDelivery is Json { reference: Name, lines: NewLines }
+
+fn receive(buyer: Buyer, edit tx: Tx, order_id: Int, new: NewDelivery) -> Saved {
+  orders.check_open(edit tx, order_id)
+  item_ids = Set.of(new.lines.map(line => line.item_id))
+  error.check(item_ids.size == new.lines.size, "An item is listed twice.")
+
+  id = tx.execute_one<Int>("""
+    insert into delivery (order_id, reference, received_by, received_on)
+    values ({order_id}, {new.reference}, {buyer.person.id}, {time.date(Clock.now())})
+    on conflict (order_id, reference) do nothing returning id
+    """)
+    else fail error.conflict("That delivery has been recorded.", code: "already_recorded")
+
+  for line in new.lines { receive_line(buyer, edit tx, id, order_id, line) }
+
+  tx.execute("""
+    update share set awaited = awaited - given.units, received = received + given.units
+    from hand_out given
+    where given.delivery_id = {id} and share.order_id = {order_id}
+      and share.item_id = given.item_id and share.request_id = given.request_id
+    """)
+  tx.execute("""
+    update purchase_order set status = 'delivered'
+    where id = {order_id} and not exists (
+      select 1 from order_line where order_id = {order_id} and received < cases * case_size)
+    """)
+  saved(id)
+}
+
+data Ordered is Row { cases: Int, case_size: CaseSize, case_price: CasePrice, received: Size }
+
+data NewHandOut is Row {
+  delivery_id: Int,
+  order_id: Int,
+  item_id: Int,
+  request_id: Int,
+  units: Int,
+  charge: Money,
+}
+
+fn receive_line(buyer: Buyer, edit tx: Tx, delivery_id: Int, order_id: Int, line: NewLine) {
+  NewLine { item_id, units } = line
+  ordered = tx.one<Ordered>(
+    "select * from order_line where order_id = {order_id} and item_id = {item_id}"
+  ) else fail error.bad_request("An item isn't in this order.")
+
+  if units > ordered.cases * ordered.case_size - ordered.received {
+    fail error.conflict("That's more of an item than is still to come.", code: "more_than_ordered")
+  }
+
+  awaited = tx.all<Demand>("""
+    select share.request_id, request.need_by, share.awaited as units
+    from share join {access.visible_requests(buyer.person)} on request.id = share.request_id
+    where share.order_id = {order_id} and share.item_id = {item_id} and share.awaited > 0
+    """)
+
+  split = sharing.split(awaited, Arrival {
+    units,
+    earlier_units: ordered.received,
+    case_size: ordered.case_size,
+    case_price: ordered.case_price,
+  })
+
+  tx.execute("""
+    update order_line set received = received + {units}
+    where order_id = {order_id} and item_id = {item_id}
+    """)
+  tx.execute("""
+    insert into delivery_line (delivery_id, order_id, item_id, units, surplus, surplus_charge)
+    values ({delivery_id}, {order_id}, {item_id}, {units}, {split.surplus}, {split.surplus_charge})
+    """)
+
+  served = split.hand_outs.filter(given => given.units > 0)
+  _ = tx.insert_all_into("hand_out", served.map(given => NewHandOut {
+    delivery_id,
+    order_id,
+    item_id,
+    request_id: given.awaited.request_id,
+    units: given.units,
+    charge: given.charge,
+  }))
+}
+
+// ## Reading
+
+data Heading is Json, Row {
+  id: Int,
+  order_id: Int,
+  reference: Text,
+  received_by: Int,
+  received_on: Date,
+}
+
+data Line is Json, Row { item_id: Int, item: Text, units: Int, surplus: Int, surplus_charge: Money }
+data Delivery is Json { heading: format.Flat<Heading>, lines: List<Line> }
+
+fn with_lines(edit tx: Tx, heading: Heading) -> Delivery {
+  lines = tx.all<Line>("""
+    select line.*, item.name as item from delivery_line line join item on item.id = line.item_id
+    where line.delivery_id = {heading.id} order by line.item_id
+    """)
+
+  Delivery { heading: format.Flat(heading), lines }
+}
+
+fn show_received(_: Buyer, edit tx: Tx, id: Int) -> Created<Delivery>? {
+  heading = try tx.one<Heading>("select * from delivery where id = {id}")
+  Created(with_lines(edit tx, heading))
+}
+
+fn list_deliveries(_: Buyer, edit tx: Tx, order_id: Int, paging: Paging) -> Page<Delivery> {
+  _ = orders.status_of(edit tx, order_id)
+  rows: sql.Rows<Heading> = "select * from delivery where order_id = {order_id}"
+  page = tx.page<Heading>(rows, "id", paging.page())
+  Page { items: page.items.map(heading => with_lines(edit tx, heading)), next: page.next }
+}

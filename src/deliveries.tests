@@ -1,0 +1,75 @@
+import keys { KeyChecks }
+import tasks
+import server/scenarios
+import ./helpers {
+  Office, approved, deliver, open_office, order_now, progress, received, test_keys, with_server,
+}
+
+with scenarios
+with Keys, KeyChecks = test_keys()
+
+test "partial deliveries go to the earliest need-by date, and to surplus last" {
+  with_server(() => {
+    Office { ann, bob, bea, acme, pens, paper, .. } = open_office()
+    later = approved(ann, "2027-03-25", [(pens, 8), (paper, 1)])
+    sooner = approved(bob, "2027-03-20", [(pens, 7)])
+    order = order_now(acme).int_at("id")
+
+    expect deliver(bea, order, "A", [(pens, 10)]).int_at("lines.0.surplus") == 0
+    expect received(sooner) == 7 and received(later) == 3 and progress(later) == [0, 5, 0]
+
+    rest = deliver(bea, order, "B", [(pens, 14)])
+    expect rest.int_at("lines.0.surplus") == 9 and rest.json_at("lines.0.surplus_charge") == "22.50"
+    expect received(later) == 8 and bea.get("/orders/{order}").text_at("status") == "open"
+
+    expect deliver(bea, order, "C", [(paper, 10)]).status() == 201
+    expect bea.get("/orders/{order}").text_at("status") == "delivered"
+    expect deliver(bea, order, "D", [(paper, 1)]).text_at("code") == "not_open"
+    expect bea.get("/orders/{order}/deliveries").text_at("items.2.lines.0.item") == "Paper"
+  })
+}
+
+test "a delivery that doesn't fit its order is refused whole" {
+  with_server(() => {
+    Office { ann, meg, bea, acme, pens, paper, .. } = open_office()
+    id = approved(ann, "2027-03-25", [(pens, 8)])
+    order = order_now(acme).int_at("id")
+
+    expect deliver(meg, order, "A", [(pens, 1)]).status() == 403
+    expect deliver(bea, 9, "A", [(pens, 1)]).status() == 404
+    expect deliver(bea, order, "A", [(pens, 25)]).text_at("code") == "more_than_ordered"
+    expect deliver(bea, order, "A", [(pens, 0)]).status() == 400
+    expect deliver(bea, order, "A", [(pens, 1), (pens, 1)]).status() == 400
+    expect deliver(bea, order, "A", [(pens, 1), (paper, 1)]).status() == 400
+    expect received(id) == 0
+
+    expect deliver(bea, order, "A", [(pens, 1)]).status() == 201
+    expect deliver(bea, order, "A", [(pens, 1)]).text_at("code") == "already_recorded"
+    expect received(id) == 1
+  })
+}
+
+test "deliveries that are recorded at once are each shared out once" {
+  with_server(() => {
+    Office { ann, bob, bea, acme, pens, .. } = open_office()
+    later = approved(ann, "2027-03-25", [(pens, 8)])
+    sooner = approved(bob, "2027-03-20", [(pens, 7)])
+    order = order_now(acme).int_at("id")
+    statuses = tasks.map(["A", "A", "B"], note => deliver(bea, order, note, [(pens, 5)]).status())
+    expect statuses.sorted() == [201, 201, 409]
+    expect received(sooner) == 7 and received(later) == 3
+  })
+}
+
+test "a delivery that's sent again after any fault is counted once" {
+  set_time_limit(5m)
+  with_server(() => {
+    Office { ann, bea, acme, pens, .. } = open_office()
+    id = approved(ann, "2027-03-25", [(pens, 12)])
+    order = order_now(acme).int_at("id")
+    retrying = bea.with_header("idempotency-key", "k")
+    _ = simulate(() => deliver(retrying, order, "A", [(pens, 5)]))
+    expect deliver(retrying, order, "A", [(pens, 5)]).status() == 201
+    expect received(id) == 5
+  })
+}
