@@ -7,6 +7,6 @@ limits src/main.stet
 
   // One file says which rows a statement can reach. Plain SQL can reach any (stet doc POSTGRES).
   only src/access may use server/tables
-  only src/ordering may use src/access.all_requests
+  only src/access, src/ordering may use src/access.all_requests
   only src/reviews may use src/access.reviews
   nobody may use db.unchecked

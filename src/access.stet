@@ -76,7 +76,7 @@ pub Buyer is verbs.Caller<Text> {
   fn rank(self) -> Int { Int(@person.role) }
 }
 
-fn Person.is_buyer(self) -> Bool { @role is :buyer | :admin }
+pub fn Person.is_buyer(self) -> Bool { @role is :buyer | :admin }
 
 // An admin can stand in for a manager, as for the request of a department's only one.
 pub fn Person.may_decide(self, requester_id: Int, department_id: Int) -> Bool {
@@ -126,6 +126,15 @@ pub fn visible_requests(person: Person) -> sql.Writable<Requests, sql.Everyone> 
     :manager => Requests.rows()
       .where_any(["requester_id = {person.id}", "department_id = {person.department_id}"])
     :buyer | :admin => Requests.rows()
+  }
+}
+
+// The requests of the departments whose charges someone may see in total.
+pub fn charged_requests(person: Person) -> sql.Rows<Requests> {
+  match person.role {
+    :staff => fail error.forbidden("Only managers and buyers see a department's charges.")
+    :manager => all_requests().where("department_id = {person.department_id}")
+    :buyer | :admin => all_requests()
   }
 }
 

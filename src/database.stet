@@ -232,5 +232,6 @@ pub Migrations is db.Schema {
               where order_id = order_line.order_id and item_id = order_line.item_id)
         """,
     ),
+    db.step("index_awaited", "create index share_awaited on share (request_id) where awaited > 0"),
   ]
 }

@@ -17,6 +17,7 @@ import ./deliveries
 import ./departments
 import ./items
 import ./orders
+import ./reports
 import ./requests
 import ./reviews
 import ./suppliers
@@ -32,6 +33,7 @@ fn add_routes(edit router: http.Router<Text>) {
   router.background(reviews.run_daily)
   cases.add_routes(edit router)
   deliveries.add_routes(edit router)
+  reports.add_routes(edit router)
   router.health("/healthz", () => true)
 }
 

@@ -1,0 +1,144 @@
+// What deliveries produce: hand-out lists, departments' charges, and who is still waiting.
+import json { Json }
+import sql { Row }
+import time { Date }
+import server/db { Page, Tx }
+import server/http
+import server/row
+import server/verbs { Verbs }
+import ./access { Person }
+import ./amounts { Money }
+import ./fields { Paging }
+
+pub fn add_routes(edit router: http.Router<Text>) {
+  router.query("GET /hand-outs", list_hand_outs)
+  router.query("GET /charges", show_charges)
+  router.query("GET /waiting", list_waiting)
+}
+
+// The days of delivery to report on, including both ends.
+data Period is http.Query { from: Date? = none, to: Date? = none }
+
+fn Period.covers(self) -> sql.Fragment<Period> {
+  """
+    received_on between coalesce({@from}::date, '-infinity') and coalesce({@to}::date, 'infinity')
+    """
+}
+
+// ## Hand-outs
+
+data HandOut is Json, Row {
+  id: Int,
+  delivery_id: Int,
+  order_id: Int,
+  received_on: Date,
+  request_id: Int,
+  requester: Text,
+  department_id: Int,
+  department: Text,
+  need_by: Date,
+  item_id: Int,
+  item: Text,
+  units: Int,
+  charge: Money,
+}
+
+data Filter is http.Query {
+  delivery_id: Int? = none,
+  department_id: Int? = none,
+  request_id: Int? = none,
+}
+
+fn list_hand_outs(
+  person: Person,
+  edit tx: Tx,
+  filter: Filter,
+  period: Period,
+  paging: Paging,
+) -> Page<HandOut> {
+  var rows: sql.Rows<HandOut> = """
+    select hand_out.*, delivery.received_on, person.name as requester, request.department_id,
+      department.name as department, request.need_by, item.name as item
+    from hand_out
+      join {access.visible_requests(person)} on request.id = hand_out.request_id
+      join {access.names()} person on person.id = request.requester_id
+      join department on department.id = request.department_id
+      join delivery on delivery.id = hand_out.delivery_id
+      join item on item.id = hand_out.item_id
+    where {period.covers()}
+    """
+
+  if filter.delivery_id is some(id) { rows = rows.where("delivery_id = {id}") }
+  if filter.department_id is some(id) { rows = rows.where("department_id = {id}") }
+  if filter.request_id is some(id) { rows = rows.where("request_id = {id}") }
+  tx.page<HandOut>(rows, "id", paging.page())
+}
+
+// ## Charges
+
+data Charge is Json, Row { department_id: Int, department: Text, total: Money }
+
+// Only buyers are shown what the surplus cost.
+data Charges is Json { departments: List<Charge>, surplus: Money? }
+
+fn show_charges(person: Person, edit tx: Tx, period: Period) -> Charges {
+  departments = tx.all<Charge>("""
+    select department.id as department_id, department.name as department,
+      coalesce(sum(hand_out.charge), 0) as total
+    from hand_out
+      join {access.charged_requests(person)} on request.id = hand_out.request_id
+      join department on department.id = request.department_id
+      join delivery on delivery.id = hand_out.delivery_id
+    where {period.covers()} group by department.id order by department.id
+    """)
+  if not person.is_buyer() { return Charges { departments, surplus: none } }
+
+  surplus = row.required(tx.one<Money>("""
+    select coalesce(sum(line.surplus_charge), 0)
+    from delivery_line line join delivery on delivery.id = line.delivery_id where {period.covers()}
+    """))
+
+  Charges { departments, surplus }
+}
+
+// ## Waiting
+
+// All that a request still lacks of an item is either in the pool, with the day that it'll be
+// ordered by, or in one order.
+data Waiting is Json, Row {
+  request_id: Int,
+  requester: Text,
+  department_id: Int,
+  need_by: Date,
+  item_id: Int,
+  item: Text,
+  units: Int,
+  order_by: Date?,
+  order_id: Int?,
+  expected_on: Date?,
+  is_late: Bool,  // The need-by date has passed, or the order isn't expected by then.
+}
+
+fn list_waiting(person: Person, edit tx: Tx, paging: Paging) -> Page<Waiting> {
+  today = time.date(Clock.now())
+  rows: sql.Rows<Waiting> = """
+    select lack.*, person.name as requester, request.department_id, request.need_by,
+      item.name as item, placed.expected_on,
+      case when lack.order_id is null then request.need_by - supplier.lead_days end as order_by,
+      request.need_by < greatest({today}::date, placed.expected_on) as is_late
+    from (
+        select request_id, item_id, unordered as units, null::bigint as order_id
+        from request_line where unordered > 0
+        union all
+        select request_id, item_id, awaited, order_id from share where awaited > 0
+      ) lack
+      join {access.visible_requests(person)} on request.id = lack.request_id
+      join {access.names()} person on person.id = request.requester_id
+      join item on item.id = lack.item_id
+      join supplier on supplier.id = item.supplier_id
+      left join purchase_order placed on placed.id = lack.order_id
+    where request.status <> 'submitted'
+    """
+
+  tx.page<Waiting>(rows, "need_by, request_id, item_id", paging.page())
+}
