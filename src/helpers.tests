@@ -111,3 +111,7 @@ pub fn deliver(buyer: TestClient, order_id: Int, reference: Str, lines: [(Int, I
 pub fn received(request_id: Int) -> Int {
   admin().get("/requests/{request_id}").int_at("lines.0.received")
 }
+
+pub fn close_order(buyer: TestClient, order_id: Int, reorder: Bool) -> Reply {
+  buyer.post("/orders/{order_id}/close", json.object().put("reorder", reorder).finish())
+}

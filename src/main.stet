@@ -11,6 +11,7 @@ import server/http
 import ./access { Role }
 import ./accounts
 import ./cases
+import ./closing
 import ./database
 import ./decisions
 import ./deliveries
@@ -34,6 +35,7 @@ fn add_routes(edit router: http.Router<Text>) {
   cases.add_routes(edit router)
   deliveries.add_routes(edit router)
   reports.add_routes(edit router)
+  closing.add_routes(edit router)
   router.health("/healthz", () => true)
 }
 

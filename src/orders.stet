@@ -45,7 +45,8 @@ data Line is Json, Row {
   received: Int,
 }
 
-data Order is Json { heading: format.Flat<Heading>, lines: List<Line> }
+pub data Order { heading: format.Flat<Heading>, lines: List<Line> }
+pub Order is Json
 
 fn headings(_: Buyer) -> sql.Rows<Heading> {
   """
@@ -64,7 +65,7 @@ fn list_orders(buyer: Buyer, edit tx: Tx, filter: Filter, paging: Paging) -> Pag
   tx.page<Heading>(rows, "id", paging.page())
 }
 
-fn find(buyer: Buyer, edit tx: Tx, id: Int) -> Order? {
+pub fn find(buyer: Buyer, edit tx: Tx, id: Int) -> Order? {
   heading = try tx.find<Heading>(headings(buyer), id)
   lines = tx.all<Line>("""
     select line.*, item.name as item, line.cases * line.case_size - line.surplus as assigned

@@ -1,0 +1,43 @@
+// A buyer closes an order when the rest of it won't come.
+import json { Json }
+import server/db { Tx }
+import server/http
+import server/row
+import server/verbs { Verbs }
+import ./access { Buyer }
+import ./orders
+import ./replies { Saved, saved }
+import ./reviews
+
+pub fn add_routes(edit router: http.Router<Text>) {
+  router.change_then("POST /orders/:id/close", close, orders.find)
+}
+
+// There's no default, since one answer spends money and the other leaves people without.
+data Closing is Json { reorder: Bool }
+
+fn close(buyer: Buyer, edit tx: Tx, id: Int, closing: Closing) -> Saved {
+  orders.check_open(edit tx, id)
+  supplier_id = row.required(
+    tx.execute_one<Int>(
+      "update purchase_order set status = 'closed' where id = {id} returning supplier_id"
+    )
+  )
+
+  // A request that has been canceled since is never ordered for again.
+  tx.execute("""
+    update request_line line
+    set unordered = unordered + case when lack.is_reordered then lack.units else 0 end,
+      dropped = dropped + case when lack.is_reordered then 0 else lack.units end
+    from (
+      select share.request_id, share.item_id, share.awaited as units,
+        {closing.reorder} and request.status = 'approved' as is_reordered
+      from share join {access.visible_requests(buyer.person)} on request.id = share.request_id
+      where share.order_id = {id} and share.awaited > 0) lack
+    where line.request_id = lack.request_id and line.item_id = lack.item_id
+    """)
+  tx.execute("update share set awaited = 0 where order_id = {id} and awaited > 0")
+
+  reviews.review(edit tx, supplier_id)  // What went back to the pool may be past its last safe day.
+  saved(id)
+}

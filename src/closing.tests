@@ -1,0 +1,48 @@
+import keys { KeyChecks }
+import server/scenarios
+import ./helpers {
+  Office, act, add_item, add_supplier, approved, close_order, deliver, open_office, order_now,
+  progress, received, test_keys, with_server,
+}
+
+with scenarios
+with Keys, KeyChecks = test_keys()
+
+test "what a closed order still lacked goes back to the pool, or is dropped" {
+  with_server(() => {
+    Office { ann, bea, acme, pens, .. } = open_office()
+    id = approved(ann, "2027-03-25", [(pens, 8)])
+    first = order_now(acme).int_at("id")
+    expect deliver(bea, first, "A", [(pens, 3)]).status() == 201
+    expect bea.post("/orders/{first}/close", "\{}").status() == 400
+    expect close_order(bea, first, reorder: true).text_at("status") == "closed"
+    expect progress(id) == [5, 0, 0] and received(id) == 3
+    expect close_order(bea, first, reorder: true).status() == 409
+    expect deliver(bea, first, "B", [(pens, 1)]).status() == 409
+
+    second = order_now(acme).int_at("id")
+    expect deliver(bea, second, "A", [(pens, 1)]).status() == 201
+    expect close_order(bea, second, reorder: false).status() == 200
+    expect progress(id) == [0, 0, 4] and received(id) == 4
+    expect bea.get("/waiting").int_at("items.size") == 0
+    expect bea.get("/charges").json_at("departments.0.total") == "10.00"
+  })
+}
+
+test "what's overdue is reordered at once, unless its request was canceled" {
+  with_server(() => {
+    Office { ann, bob, bea, pens, .. } = open_office()
+    nails = add_item(add_supplier("Bolt", 1, 0), "Nails", 100, 5)
+    canceled = approved(ann, "2027-03-25", [(pens, 8), (nails, 1)])
+    urgent = approved(bob, "2027-03-04", [(pens, 2)])
+
+    // Only the nails can still be stopped.
+    expect act(bob, "cancel", urgent).text_at("code") == "nothing_to_cancel"
+    expect act(ann, "cancel", canceled).int_at("lines.1.dropped") == 1
+    expect progress(canceled) == [0, 8, 0]
+
+    expect close_order(bea, 1, reorder: true).status() == 200
+    expect progress(canceled) == [0, 0, 8] and progress(urgent) == [0, 2, 0]
+    expect bea.get("/orders/2").int_at("lines.0.assigned") == 2
+  })
+}
