@@ -1,0 +1,57 @@
+import keys { KeyChecks }
+import sql
+import server/scenarios
+import server/test_db
+import ./helpers { Office, approved, ask, deliver, open_office, order_now, test_keys, with_server }
+
+with scenarios
+with Keys, KeyChecks = test_keys()
+
+// Runs a change that no route would make, and returns what the database says against it.
+fn objection(change: sql.Statement) -> Text {
+  with db.Pool = db.new_pool(), db.Db = test_db.of_scene() {
+    _ = db.execute(change) catch e {
+      return if e.cause is :constraint(name) { name } else { "{e}" }
+    }
+  }
+
+  "none"
+}
+
+test "the database refuses a write that breaks a rule" {
+  with_server(() => {
+    Office { ann, bea, acme, pens, .. } = open_office()
+    _ = approved(ann, "2027-03-25", [(pens, 8)])
+    expect ask(ann, "2027-03-25", [(pens, 1)]).int_at("id") == 2
+    expect deliver(bea, order_now(acme).int_at("id"), "A", [(pens, 3)]).status() == 201
+
+    expect objection("update order_line set surplus = surplus + 1")
+      .contains("cases_are_accounted_for")
+    expect objection("update request_line set unordered = 1").contains("requests_are_accounted_for")
+    expect objection("update delivery_line set units = 4").contains("deliveries_are_accounted_for")
+    expect objection("update share set awaited = 4, received = 4")
+      .contains("received_was_handed_out")
+    expect objection("update hand_out set charge = charge + 0.01").contains("charges_add_up")
+    expect objection("update request set status = 'submitted'").contains("decision_is_final")
+    expect objection("update request set decided_by = requester_id").contains("decided_by_another")
+    expect objection("update request set status = 'approved' where id = 2")
+      .contains("decided_by_someone")
+
+    expect objection("""
+      with placed as (
+        insert into purchase_order (supplier_id, placed_on, expected_on)
+        values (1, '2027-03-01', '2027-03-06') returning id)
+      insert into order_line (order_id, item_id, cases, case_size, case_price, surplus)
+      select id, 1, 1, 12, 49.99, 12 from placed
+      """)
+      .contains("order_meets_minimum")
+
+    expect objection("""
+      with line as (update order_line set surplus = surplus - 1),
+        asked as (update request_line set unordered = 0 where request_id = 2)
+      insert into share (order_id, item_id, request_id, first_unit, units, awaited)
+      values (1, 1, 2, 8, 1, 1)
+      """)
+      .contains("only_approved_is_ordered")
+  })
+}
