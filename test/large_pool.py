@@ -1,0 +1,138 @@
+#!/usr/bin/env python3
+"""Two copies of the built server share a database, and many callers fill one large pool at once.
+
+The requests and the deliveries are as large as the limits allow. Every unit and every cent has to
+be accounted for at the end. Set REQUESTS to try a larger pool.
+"""
+import datetime
+import json
+import os
+import secrets
+import subprocess
+import time
+import urllib.error
+import urllib.request
+from concurrent.futures import ThreadPoolExecutor
+from decimal import Decimal
+
+ITEMS, REQUESTS, LINES, CALLERS = 1000, int(os.environ.get("REQUESTS", 200)), 100, 8
+PORTS = [int(os.environ["PORT"]), int(os.environ["PORT"]) + 1]
+ADMIN = secrets.token_hex(16)
+TODAY = datetime.datetime.now(datetime.timezone.utc).date()
+
+
+def call(token, method, path, body=None):
+    request = urllib.request.Request(
+        f"http://127.0.0.1:{secrets.choice(PORTS)}{path}",
+        method=method,
+        data=None if body is None else json.dumps(body).encode(),
+        headers={"authorization": f"Bearer {token}", "content-type": "application/json"},
+    )
+    try:
+        with urllib.request.urlopen(request, timeout=120) as reply:
+            return json.load(reply, parse_float=Decimal)
+    except urllib.error.HTTPError as refusal:
+        raise SystemExit(f"{method} {path}: {refusal.code} {refusal.read().decode()}")
+
+
+def timed(label, work):
+    began = time.monotonic()
+    result = work()
+    print(f"{label}: {time.monotonic() - began:.2f} s", flush=True)
+    return result
+
+
+def at_once(label, work, inputs):
+    with ThreadPoolExecutor(CALLERS) as callers:
+        return timed(label, lambda: list(callers.map(work, inputs)))
+
+
+def wait_until_up(port):
+    for _ in range(300):
+        try:
+            return urllib.request.urlopen(f"http://127.0.0.1:{port}/healthz").close()
+        except OSError:
+            time.sleep(0.1)
+    raise SystemExit("the server didn't start")
+
+
+def add_person(name, role, department_id):
+    details = {"name": name, "role": role, "department_id": department_id}
+    account = call(ADMIN, "POST", "/accounts", details)
+    return call(ADMIN, "POST", f"/accounts/{account['id']}/token")["token"]
+
+
+def run():
+    department = call(ADMIN, "POST", "/departments", {"name": "Art"})["id"]
+    staff, manager = add_person("ann", "staff", department), add_person("meg", "manager", department)
+    terms = {"name": "Acme", "lead_days": 5, "minimum_order": 1_000_000}
+    supplier = call(ADMIN, "POST", "/suppliers", terms)["id"]
+
+    def add_item(n):
+        item = {"name": f"Item {n}", "case_size": 7 + n * 100, "case_price": 1_000_000 - n}
+        return call(ADMIN, "POST", f"/suppliers/{supplier}/items", item)["id"]
+
+    def submit(n, days=30):
+        # Every request has the first item, and the others are spread over the catalog.
+        wanted = [items[0]] + [items[1 + (n * LINES + i) % (ITEMS - 1)] for i in range(LINES - 1)]
+        return call(staff, "POST", "/requests", {
+            "need_by": str(TODAY + datetime.timedelta(days + n % 50)),
+            "note": "é" * 1000,
+            "lines": [{"item_id": item, "quantity": 100_000} for item in wanted],
+        })["id"]
+
+    def approve(request):
+        call(manager, "POST", f"/requests/{request}/approve")
+
+    def get(path):
+        return timed(f"GET {path}", lambda: call(ADMIN, "GET", path))
+
+    def post(path, body=None):
+        return timed(f"POST {path}", lambda: call(ADMIN, "POST", path, body))
+
+    items = at_once("add items", add_item, range(ITEMS))
+    at_once("approve", approve, at_once("submit", submit, range(REQUESTS)))
+    assert len(get("/requests")["items"]) == 100
+    assert len(get("/waiting")["items"]) == 100
+    assert not get("/orders")["items"]
+
+    # Closing the first order puts all of it back in the pool.
+    first = post(f"/suppliers/{supplier}/orders")
+    post(f"/orders/{first['id']}/close", {"reorder": True})
+    order = post(f"/suppliers/{supplier}/orders")
+    assert order["total"] == first["total"] and len(order["lines"]) == ITEMS
+    assert sum(line["assigned"] for line in order["lines"]) == REQUESTS * LINES * 100_000
+    assert len(get(f"/orders/{order['id']}/items/{items[0]}/cases")["items"]) == 100
+
+    units = {line["item_id"]: line["cases"] * line["case_size"] for line in order["lines"]}
+    for reference, part in [("A", lambda n: n // 3), ("B", lambda n: n - n // 3)]:
+        lines = [{"item_id": item, "units": part(n)} for item, n in units.items()]
+        post(f"/orders/{order['id']}/deliveries", {"reference": reference, "lines": lines})
+
+    assert get(f"/orders/{order['id']}")["status"] == "delivered"
+    assert len(get(f"/orders/{order['id']}/deliveries")["items"]) == 2
+    assert len(get("/hand-outs")["items"]) == 100
+    charges = get("/charges")
+    assert charges["departments"][0]["total"] + charges["surplus"] == order["total"]
+    assert not get("/waiting")["items"]
+
+    # Each of these approvals places an order, from the same pool.
+    urgent = at_once("submit urgent", lambda _: submit(0, days=2), range(24))
+    at_once("approve urgent", approve, urgent)
+    for request in urgent:
+        lines = call(staff, "GET", f"/requests/{request}")["lines"]
+        assert all(line["on_order"] == 100_000 for line in lines)
+
+
+servers = [
+    subprocess.Popen([os.environ["PROGRAM"]], env={**os.environ, "PORT": str(port), "ADMIN_TOKEN": ADMIN})
+    for port in PORTS
+]
+try:
+    for port in PORTS:
+        wait_until_up(port)
+    run()
+finally:
+    for server in servers:
+        server.terminate()
+        server.wait()
