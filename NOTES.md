@@ -21,3 +21,27 @@
    for is forgotten.
 5. My department pays once, for what it was handed, and the charges add up to what was delivered.
 6. Other departments can't see or decide my requests, and nobody approves their own.
+
+## Other rules
+- Days are calendar days in UTC. A need-by date can't be in the past, but may be too soon to meet.
+- An order is placed as its last safe day begins, or when the service next starts if it was down.
+- What's approved on or after its last safe day is ordered at once, so each such approval can cause
+  an order of the supplier's minimum. So can a longer lead time, or closing an order to reorder.
+- A supplier's other items keep waiting, unless the order is under the minimum. They then join it,
+  soonest needed first. If it's still under, it gets surplus cases of whichever of its items costs
+  least to add.
+- Of two requests with the same need-by date, the one that was submitted first is served first.
+- Cases are numbered in the order that they're handed out, so the first to arrive is case 1.
+- An order keeps the case sizes and prices of the day it was placed. Money is in one currency.
+- Units are charged when they arrive, to the department that the requester was in when they asked.
+- A delivery counts units, so a case may come broken. More than was ordered is refused. A delivery
+  can't be corrected once it's recorded.
+- Canceling a request drops what hasn't been ordered, and is refused if that's nothing. What's on
+  order still comes and is charged, but isn't reordered if its order is closed.
+- An item that's no longer available can't be asked for, but earlier requests for it are still
+  ordered unless they're canceled.
+- The waiting list has approved requests' missing units, and not requests that await a decision.
+- The first admin signs in with ADMIN_TOKEN, and no route can change that account.
+- A request has up to 100 items and 100,000 units of each, and a delivery up to 1,000 items. A case
+  has up to 100,000 units and costs 0.01 to 1,000,000. A minimum is up to 1,000,000, and a lead time
+  up to 730 days.

@@ -2,3 +2,106 @@
 
 An HTTP service on Postgres that combines departments' small requests into supplier orders by the
 case, and traces deliveries back to the people who asked.
+
+Staff submit requests, and their managers approve them. Approved lines wait in their supplier's pool
+for more demand. On an item's first *last safe day* (a need-by date, less the supplier's lead time)
+the service orders that item for everyone who wants it. Each delivery is then shared out by need-by
+date, and charged to the departments that got it. NOTES.md has the finer rules and the open questions.
+
+## Running it
+
+It needs Postgres 14 or later. With no `DATABASE_URL`, this starts a development database:
+
+    stet build
+    export ADMIN_TOKEN=$(openssl rand -hex 16)
+    kit/bin/with-database tmp/main &
+
+For real use, build it with `stet release`, and run that with `DATABASE_URL` and `ADMIN_TOKEN`. It
+listens on `HOST` and `PORT` (127.0.0.1:8080), and `HOSTS` lists the names that it answers to. Any
+number of copies can share a database.
+
+Once it's ready, this takes a request from start to end:
+
+    get() { curl -s "127.0.0.1:8080$2" -H "Authorization: Bearer $1"; echo; }
+    post() { curl -s "127.0.0.1:8080$2" -H "Authorization: Bearer $1" --json "$3"; echo; }
+
+    post $ADMIN_TOKEN /departments '{"name": "Art"}'
+    post $ADMIN_TOKEN /accounts '{"name": "Ann", "role": "staff", "department_id": 1}'
+    post $ADMIN_TOKEN /accounts '{"name": "Meg", "role": "manager", "department_id": 1}'
+    ANN=$(post $ADMIN_TOKEN /accounts/2/token | cut -d'"' -f4)
+    MEG=$(post $ADMIN_TOKEN /accounts/3/token | cut -d'"' -f4)
+    post $ADMIN_TOKEN /suppliers '{"name": "Acme", "lead_days": 5, "minimum_order": 25}'
+    post $ADMIN_TOKEN /suppliers/1/items '{"name": "Pens", "case_size": 12, "case_price": 30}'
+
+    post $ANN /requests '{"need_by": "2099-06-30", "lines": [{"item_id": 1, "quantity": 7}]}'
+    post $MEG /requests/1/approve
+    post $ADMIN_TOKEN /suppliers/1/orders    # Order now, and don't wait for 2099-06-25.
+    get $ADMIN_TOKEN /orders/1/items/1/cases
+    post $ADMIN_TOKEN /orders/1/deliveries '{"reference": "DN-1", "lines": [{"item_id": 1, "units": 5}]}'
+    get $ADMIN_TOKEN '/hand-outs?delivery_id=1'
+    get $MEG /charges
+    get $ANN /waiting
+
+## Routes
+
+The roles are `staff`, `manager`, `buyer` and `admin`. Staff see their own requests, managers their
+department's too, and buyers all of them. An admin can do whatever a buyer can.
+
+| Route | Who | Body or filters |
+|-|-|-|
+| `GET /me`, `/departments`, `/suppliers`, `/items` | Everyone | For items, `supplier_id` |
+| `POST /departments` | Admin | `name` |
+| `GET`, `POST /accounts`, `PATCH /accounts/:id` | Admin | `name`, `role`, `department_id` |
+| `POST`, `DELETE /accounts/:id/token` | Admin | |
+| `POST /suppliers`, `PATCH /suppliers/:id` | Buyer | `name`, `lead_days`, `minimum_order` |
+| `POST /suppliers/:id/items`, `PATCH /items/:id` | Buyer | `name`, `case_size`, `case_price`, `is_available` |
+| `POST /requests` | Anyone in a department | `need_by`, `note`, `lines` of `item_id` and `quantity` |
+| `GET /requests`, `/requests/:id` | Everyone | `status`: `submitted`, `approved`, `rejected` or `canceled` |
+| `POST /requests/:id/approve`, `/reject` | Its department's manager, or an admin | |
+| `POST /requests/:id/cancel` | Whoever can see it | |
+| `POST /suppliers/:id/orders` | Buyer | Orders the whole pool now |
+| `GET /orders`, `/orders/:id` | Buyer | `supplier_id`, `status`: `open`, `delivered` or `closed` |
+| `GET /orders/:id/items/:item_id/cases` | Buyer | |
+| `GET`, `POST /orders/:id/deliveries` | Buyer | `reference`, `lines` of `item_id` and `units` |
+| `POST /orders/:id/close` | Buyer | `reorder`: whether what's missing goes back to the pool |
+| `GET /hand-outs` | Everyone | `delivery_id`, `department_id`, `request_id`, `from`, `to` |
+| `GET /charges` | Manager, buyer | `from`, `to` |
+| `GET /waiting` | Everyone | |
+| `GET /healthz` | No sign-in | |
+
+A list has up to 100 `items`, or `limit`. For more, pass its `next` as `after`. An error has an
+`error`, and often a `code`. A write that's repeated with the same `Idempotency-Key` header is done
+once, except that asking for a token always makes a new one.
+
+## What's checked
+
+**Proved,** of the functions that decide, for any input:
+- A day's plan includes every item that someone can't wait for, and is empty if everyone can wait.
+- A planned order has enough whole cases for its requests, and meets the minimum. It has a case that
+  nobody needs only if it would be under the minimum without that case.
+- Each request's units get a place in the cases, with no gaps or overlaps, and the rest is surplus.
+- When a delivery is shared out, nobody gets a unit while someone with an earlier date goes without,
+  or gets more than they're waiting for. Every unit is handed out or is surplus, and none is surplus
+  while somebody goes without.
+- Each charge is within a cent of its units' exact price, and a delivery's charges add up to the
+  price of all that has come, less that of what came before, each rounded down to the cent.
+- The test of who may decide a request lets in only its department's managers and admins, and never
+  its requester.
+
+**Checked by the database at every commit:** an order's cases equal its assigned units plus its
+surplus, and a new order meets the minimum. A request's units are all unordered, on order, received
+or dropped. Only approved requests are ordered for, and not on their requester's own approval. A
+delivery's units and charges add up, and its reference is used once on an order.
+
+**Only tested:** reading the right rows into those functions and saving their answers; that the pools
+are reviewed in time; which other items and surplus cases make up a minimum; ties; the list of each
+case's contents; the reports; who can see what; and races, retries and crashes.
+
+**Size.** On four cores, an order of 20,000 request lines took 4 s, and one of 100,000 took 19 s, of
+the 30 s that a call may take. Beside 300 other suppliers' orders, the larger one used up Postgres's
+default `max_pred_locks_per_transaction`, so some of them failed and were tried again.
+
+## The code
+
+In src/, pooling, packing and sharing are the pure rules. ordering and reviews save what they decide,
+access says who may see what, and database has the tables. The other modules are routes.
