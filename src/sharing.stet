@@ -64,6 +64,8 @@ pub fn split(awaited: [Demand], arrival: Arrival) -> Split {
   queue = packing.in_turn(awaited)
   for at, demand in queue {
     invariant hand_outs.map(given => given.awaited) == queue[..at]
+
+    // Once someone has been left short, nothing remains for those behind them.
     invariant every i in 0..at {
       every j in 0..i {
         hand_outs[i].units == 0 or hand_outs[j].units == queue[j].units
