@@ -5,13 +5,18 @@ import ./pooling { Demand }
 
 pub data Share { demand: Demand, first_unit: Int }
 
-// The order in which requests are served. On the same date, the one that was submitted first wins.
+// A request is ahead of another if it's needed sooner, or on the same date and was submitted first.
+pub spec fn is_ahead(early: Demand, late: Demand) -> Bool {
+  early.need_by.day_number() < late.need_by.day_number()
+    or (early.need_by.day_number() == late.need_by.day_number()
+      and early.request_id < late.request_id)
+}
+
+// The order in which requests are served.
 pub fn in_turn(demands: [Demand]) -> List<Demand> {
   claim is_permutation(result, demands)
   claim every i in 0..result.size {
-    every j in 0..i {
-      result[j].need_by.day_number() <= result[i].need_by.day_number()
-    }
+    every j in 0..i { not is_ahead(result[i], result[j]) }
   }
 
   demands.sorted_by(demand => (demand.need_by.day_number(), demand.request_id))
@@ -25,6 +30,15 @@ pub fn pack(demands: [Demand]) -> List<Share> {
   // The runs leave no gap, and don't overlap.
   claim every i, share in result {
     share.first_unit == result[..i].sum(earlier => earlier.demand.units)
+  }
+
+  // Nobody's units come before any of those of a request that's ahead of theirs.
+  claim every early in result {
+    every late in result {
+      if is_ahead(early.demand, late.demand) {
+        early.first_unit + early.demand.units <= late.first_unit
+      }
+    }
   }
 
   var shares = List<Share>(), first_unit = 0

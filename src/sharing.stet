@@ -53,6 +53,17 @@ pub fn split(awaited: [Demand], arrival: Arrival) -> Split {
     }
   }
 
+  // Nor does anybody while an earlier request for the same date goes without.
+  claim every early in result.hand_outs {
+    every late in result.hand_outs {
+      if early.awaited.need_by == late.awaited.need_by
+          and early.awaited.request_id < late.awaited.request_id
+          and late.units > 0 {
+        early.units == early.awaited.units
+      }
+    }
+  }
+
   // Each pays for their own units, and the charges add up to the price of what arrived.
   claim every given in result.hand_outs { is_within_a_cent(given.charge, given.units, arrival) }
   claim is_within_a_cent(result.surplus_charge, result.surplus, arrival)
