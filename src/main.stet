@@ -22,6 +22,7 @@ import ./reports
 import ./requests
 import ./reviews
 import ./suppliers
+import ./tracing
 
 fn add_routes(edit router: http.Router<Text>) {
   departments.add_routes(edit router)

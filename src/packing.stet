@@ -12,6 +12,25 @@ pub spec fn is_ahead(early: Demand, late: Demand) -> Bool {
       and early.request_id < late.request_id)
 }
 
+pub spec fn has_each_request_once(demands: [Demand]) -> Bool {
+  demands.all_distinct(demand => demand.request_id)
+}
+
+// The units that are served before any of this demand's.
+pub spec fn units_ahead(demands: [Demand], demand: Demand) -> Int {
+  demands.sum(other => if is_ahead(other, demand) { other.units } else { 0 })
+}
+
+// In a queue, those who are ahead of someone are just those who stand before them.
+proof fn ahead_in_queue(queue: [Demand], at: Int) {
+  require 0 <= at < queue.size
+  require every i in 0..queue.size { is_ahead(queue[i], queue[at]) == (i < at) }
+  claim units_ahead(queue, queue[at]) == queue[..at].sum(demand => demand.units)
+
+  prove units_ahead(queue[..at], queue[at]) == queue[..at].sum(demand => demand.units)
+  prove units_ahead(queue[at..], queue[at]) == 0
+}
+
 // The order in which requests are served.
 pub fn in_turn(demands: [Demand]) -> List<Demand> {
   claim is_permutation(result, demands)
@@ -19,7 +38,24 @@ pub fn in_turn(demands: [Demand]) -> List<Demand> {
     every j in 0..i { not is_ahead(result[i], result[j]) }
   }
 
-  demands.sorted_by(demand => (demand.need_by.day_number(), demand.request_id))
+  claim if has_each_request_once(demands) {
+    every at, demand in result {
+      result[..at].sum(earlier => earlier.units) == units_ahead(demands, demand)
+    }
+  }
+
+  queue = demands.sorted_by(demand => (demand.need_by.day_number(), demand.request_id))
+  prove has_each_request_once(queue) == has_each_request_once(demands)
+  prove every at, demand in queue {
+    if has_each_request_once(queue) {
+      queue[..at].sum(earlier => earlier.units) == units_ahead(demands, demand)
+    }
+  } by {
+    ahead_in_queue(queue, at)
+    prove units_ahead(queue, demand) == units_ahead(demands, demand)
+  }
+
+  queue
 }
 
 // Cases are filled in the order that deliveries are shared out, so the first case to arrive is
@@ -39,6 +75,10 @@ pub fn pack(demands: [Demand]) -> List<Share> {
         early.first_unit + early.demand.units <= late.first_unit
       }
     }
+  }
+
+  claim if has_each_request_once(demands) {
+    every share in result { share.first_unit == units_ahead(demands, share.demand) }
   }
 
   var shares = List<Share>(), first_unit = 0

@@ -64,6 +64,16 @@ pub fn split(awaited: [Demand], arrival: Arrival) -> Split {
     }
   }
 
+  // Each gets what's left once those ahead of them have been served.
+  claim if packing.has_each_request_once(awaited) {
+    every given in result.hand_outs {
+      given.units == min(
+        max(arrival.units - packing.units_ahead(awaited, given.awaited), 0),
+        given.awaited.units,
+      )
+    }
+  }
+
   // Each pays for their own units, and the charges add up to the price of what arrived.
   claim every given in result.hand_outs { is_within_a_cent(given.charge, given.units, arrival) }
   claim is_within_a_cent(result.surplus_charge, result.surplus, arrival)
@@ -75,6 +85,12 @@ pub fn split(awaited: [Demand], arrival: Arrival) -> Split {
   queue = packing.in_turn(awaited)
   for at, demand in queue {
     invariant hand_outs.map(given => given.awaited) == queue[..at]
+
+    invariant handed_out == min(queue[..at].sum(earlier => earlier.units), arrival.units)
+    invariant every i in 0..at {
+      hand_outs[i].units
+        == min(max(arrival.units - queue[..i].sum(earlier => earlier.units), 0), queue[i].units)
+    }
 
     // Once someone has been left short, nothing remains for those behind them.
     invariant every i in 0..at {
