@@ -55,7 +55,32 @@ fn list_cases(
   Page { items, next: if last < line.cases { "{last}" } else { none } }
 }
 
+spec fn part_of(run: Run, line: Line, number: Int) -> Int {
+  packing.count_in_case(run.first_unit, run.content.units, line.case_size, number)
+}
+
 fn Line.case(self, runs: [Run], number: Int) -> Case {
+  claim result.number == number
+
+  // Each request is listed with all of its units that are in this case, and no others.
+  claim every request_id: Int {
+    result.contents.sum(part => if part.request_id == request_id { part.units } else { 0 })
+      == runs.sum(run => if run.content.request_id == request_id {
+        part_of(run, self, number)
+      } else {
+        0
+      })
+  }
+
+  claim result.contents.sum(part => part.units) == runs.sum(run => part_of(run, self, number))
+  claim every part in result.contents {
+    part.units > 0 and any run in runs { part == Content { ..run.content, units: part.units } }
+  }
+
+  // The surplus is the run that ends the last case.
+  claim result.surplus
+    == packing.count_in_case(@cases * @case_size - @surplus, @surplus, @case_size, number)
+
   var contents = List<Content>()
   for run in runs {
     units = packing.units_in_case(run.first_unit, run.content.units, @case_size, number)

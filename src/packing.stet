@@ -93,9 +93,25 @@ pub fn pack(demands: [Demand]) -> List<Share> {
   shares
 }
 
-// Returns how many units of a run are in one case. Cases are numbered from 1.
+// Counts the units in `from..to` that belong to a run, one at a time.
+spec fn count_between(first_unit: Int, units: Int, from: Int, to: Int) -> Int {
+  decreases to - from
+  claim result == max(min(first_unit + units, to) - max(first_unit, from), 0)
+
+  if to <= from { return 0 }
+  is_in_run = first_unit <= from < first_unit + units
+  count_between(first_unit, units, from + 1, to) + if is_in_run { 1 } else { 0 }
+}
+
+// Cases are numbered from 1.
+pub spec fn count_in_case(first_unit: Int, units: Int, case_size: CaseSize, number: Int) -> Int {
+  count_between(first_unit, units, (number - 1) * case_size, number * case_size)
+}
+
+// Returns how many units of a run are in one case.
 pub fn units_in_case(first_unit: Int, units: Int, case_size: CaseSize, number: Int) -> Int {
   claim 0 <= result <= case_size
+  claim result == count_in_case(first_unit, units, case_size, number)
 
   start = max(first_unit, (number - 1) * case_size)
   end = min(first_unit + units, number * case_size)

@@ -1,8 +1,87 @@
-// Proves that packing and sharing agree, so that what someone is handed is what the list of cases
-// said was theirs. Nothing calls this code.
-import ./packing { Share, has_each_request_once, is_ahead, units_ahead }
-import ./pooling { Demand }
+// Proves that every unit can be traced: the cases hold each request's units and the surplus, and
+// what someone is handed is what the cases said was theirs. Nothing calls this code.
+import ./amounts { CaseSize }
+import ./packing { Share, count_in_case, has_each_request_once, is_ahead, units_ahead }
+import ./pooling { Demand, Line }
 import ./sharing { Arrival }
+
+spec fn has_no_gaps(shares: [Share]) -> Bool {
+  every i, share in shares {
+    share.first_unit == shares[..i].sum(earlier => earlier.demand.units)
+  }
+}
+
+// ## Cases
+
+spec fn in_case(share: Share, case_size: CaseSize, number: Int) -> Int {
+  count_in_case(share.first_unit, share.demand.units, case_size, number)
+}
+
+spec fn surplus_in_case(line: Line, surplus: Int, number: Int) -> Int {
+  count_in_case(line.cases * line.pool.case_size - surplus, surplus, line.pool.case_size, number)
+}
+
+// This is for any line that has enough cases for its pool, as the plans in pooling.stet do.
+pub proof fn cases_hold_every_unit(line: Line, shares: [Share], surplus: Int) {
+  require shares == packing.pack(line.pool.demands), surplus == line.surplus(), surplus >= 0
+
+  // A case's contents and its surplus fill it exactly.
+  claim every number in 1..=line.cases {
+    shares.sum(share => in_case(share, line.pool.case_size, number))
+        + surplus_in_case(line, surplus, number)
+      == line.pool.case_size
+  }
+
+  // Each request's units add up over the cases, and so does the surplus.
+  claim every share in shares {
+    range_list(1, line.cases + 1).sum(number => in_case(share, line.pool.case_size, number))
+      == share.demand.units
+  }
+
+  claim range_list(1, line.cases + 1).sum(number => surplus_in_case(line, surplus, number))
+    == surplus
+
+  size = line.pool.case_size
+  assigned = shares.sum(share => share.demand.units)
+  permutation_sum(shares.map(share => share.demand), line.pool.demands, demand => demand.units)
+  prove assigned + surplus == line.cases * size
+  prove line.cases >= 0
+  prove every number in 1..=line.cases {
+    shares.sum(share => in_case(share, size, number)) == count_in_case(0, assigned, size, number)
+  } by {
+    runs_join_up(shares, shares.size, size, number)
+  }
+
+  prove every share in shares {
+    0 <= share.first_unit and share.first_unit + share.demand.units <= assigned
+  }
+
+  prove every share in shares {
+    range_list(1, line.cases + 1).sum(number => in_case(share, size, number)) == share.demand.units
+  } by {
+    cases_join_up(share.first_unit, share.demand.units, size, line.cases)
+  }
+
+  cases_join_up(line.cases * size - surplus, surplus, size, line.cases)
+}
+
+proof fn runs_join_up(shares: [Share], count: Int, case_size: CaseSize, number: Int) {
+  require 0 <= count <= shares.size, has_no_gaps(shares)
+  claim shares[..count].sum(share => in_case(share, case_size, number))
+    == count_in_case(0, shares[..count].sum(share => share.demand.units), case_size, number)
+
+  if count > 0 { runs_join_up(shares, count - 1, case_size, number) }
+}
+
+proof fn cases_join_up(first_unit: Int, units: Int, case_size: CaseSize, cases: Int) {
+  require first_unit >= 0, units >= 0, cases >= 0
+  claim range_list(1, cases + 1).sum(number => count_in_case(first_unit, units, case_size, number))
+    == min(max(cases * case_size - first_unit, 0), units)
+
+  if cases > 0 { cases_join_up(first_unit, units, case_size, cases - 1) }
+}
+
+// ## Deliveries
 
 // How many of an order's first `arrived` units were packed for this share.
 spec fn packed_among(share: Share, arrived: Int) -> Int {
@@ -25,12 +104,6 @@ spec fn still_awaited(shares: [Share], arrived: Int) -> [Demand] {
   shares
     .filter(share => packed_among(share, arrived) < share.demand.units)
     .map(share => rest_of(share, arrived))
-}
-
-spec fn has_no_gaps(shares: [Share]) -> Bool {
-  every i, share in shares {
-    share.first_unit == shares[..i].sum(earlier => earlier.demand.units)
-  }
 }
 
 // If the deliveries so far went by the cases, then so does the next, whatever its size. That's true
