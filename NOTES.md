@@ -11,6 +11,11 @@
   among those whose units are in that order.
 - **How does an order reach its supplier?** The service sends nothing. A buyer reads the open orders
   each day and passes them on, so a supplier's lead time should allow for that.
+- **How much may a department infer about the others?** It's never shown their requests or charges,
+  but pooling has effects that it can see. Requests, orders and deliveries are numbered across
+  departments, so gaps count the others'. My item can be ordered early because someone else needs
+  it, a short delivery can pass me over, and my charge can differ by a cent according to how many
+  units came before mine. These are taken to be allowed by rule 6.
 
 ## What must always hold
 1. Every order is for whole cases and meets the supplier's minimum, and each of its units is either
@@ -41,6 +46,8 @@
 - An item that's no longer available can't be asked for, but earlier requests for it are still
   ordered unless they're canceled.
 - The waiting list has approved requests' missing units, and not requests that await a decision.
+- Only buyers see a hand-out's `id`, since it counts who was served earlier. Their list is in that
+  order, and everyone else's is by delivery, item and request.
 - The first admin signs in with ADMIN_TOKEN, and no route can change that account.
 - A request has up to 100 items and 100,000 units of each, and a delivery up to 1,000 items. A case
   has up to 100,000 units and costs 0.01 to 1,000,000. A minimum is up to 1,000,000, and a lead time

@@ -28,7 +28,7 @@ fn Period.covers(self) -> sql.Fragment<Period> {
 // ## Hand-outs
 
 data HandOut is Json, Row {
-  id: Int,
+  id: Int?,  // Only buyers are shown it.
   delivery_id: Int,
   order_id: Int,
   received_on: Date,
@@ -56,6 +56,10 @@ fn list_hand_outs(
   period: Period,
   paging: Paging,
 ) -> Page<HandOut> {
+  claim if succeeds and person.role is :staff | :manager {
+    every each in result.items { each.id is none }
+  }
+
   var rows: sql.Rows<HandOut> = """
     select hand_out.*, delivery.received_on, person.name as requester, request.department_id,
       department.name as department, request.need_by, item.name as item
@@ -71,7 +75,12 @@ fn list_hand_outs(
   if filter.delivery_id is some(id) { rows = rows.where("delivery_id = {id}") }
   if filter.department_id is some(id) { rows = rows.where("department_id = {id}") }
   if filter.request_id is some(id) { rows = rows.where("request_id = {id}") }
-  tx.page<HandOut>(rows, "id", paging.page())
+  if person.is_buyer() { return tx.page<HandOut>(rows, "id", paging.page()) }
+
+  // Ids count the hand-outs to other departments, and a page's `next` shows what it's sorted by.
+  var page = tx.page<HandOut>(rows, "delivery_id, item_id, request_id", paging.page())
+  for edit each in page.items { each.id = none }
+  page
 }
 
 // ## Charges

@@ -112,6 +112,8 @@ def run():
     assert get(f"/orders/{order['id']}")["status"] == "delivered"
     assert len(get(f"/orders/{order['id']}/deliveries")["items"]) == 2
     assert len(get("/hand-outs")["items"]) == 100
+    after = call(manager, "GET", "/hand-outs")["next"]
+    assert len(call(manager, "GET", f"/hand-outs?after={after}")["items"]) == 100
     charges = get("/charges")
     assert charges["departments"][0]["total"] + charges["surplus"] == order["total"]
     assert not get("/waiting")["items"]
