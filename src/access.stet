@@ -68,6 +68,8 @@ pub Buyer is verbs.Caller<Text> {
   checks = ["buyer"]
 
   fn admit(take by: SignedIn<Text>, _given: (), edit tx: Tx) -> Buyer {
+    claim if succeeds { result.person.role is :buyer | :admin }
+
     person = Person.admit(by, (), edit tx)
     if not person.is_buyer() { fail error.forbidden("Only a buyer may do that.") }
     Buyer { person }
@@ -119,21 +121,44 @@ pub fn own_requests(person: Person) -> sql.Writable<Requests, sql.Everyone> {
   Requests.rows().restrict_to("requester_id = {person.id}")
 }
 
+fn managed_requests(person: Person) -> sql.Writable<Requests, sql.Everyone> {
+  Requests.rows()
+    .where_any(["requester_id = {person.id}", "department_id = {person.department_id}"])
+}
+
+fn department_requests(person: Person) -> sql.Rows<Requests> {
+  all_requests().where("department_id = {person.department_id}")
+}
+
 // Everyone sees their own requests, a manager their department's too, and a buyer all of them.
 pub fn visible_requests(person: Person) -> sql.Writable<Requests, sql.Everyone> {
+  claim if person.role == :staff {
+    any own_requests(who) returned rows { identical(who, person) and identical(result, rows) }
+  }
+
+  claim if person.role == :manager {
+    any managed_requests(who) returned rows { identical(who, person) and identical(result, rows) }
+  }
+
   match person.role {
     :staff => own_requests(person)
-    :manager => Requests.rows()
-      .where_any(["requester_id = {person.id}", "department_id = {person.department_id}"])
+    :manager => managed_requests(person)
     :buyer | :admin => Requests.rows()
   }
 }
 
 // The requests of the departments whose charges someone may see in total.
 pub fn charged_requests(person: Person) -> sql.Rows<Requests> {
+  claim fails == (person.role == :staff)
+  claim if succeeds and person.role == :manager {
+    any department_requests(who) returned rows {
+      identical(who, person) and identical(result, rows)
+    }
+  }
+
   match person.role {
     :staff => fail error.forbidden("Only managers and buyers see a department's charges.")
-    :manager => all_requests().where("department_id = {person.department_id}")
+    :manager => department_requests(person)
     :buyer | :admin => all_requests()
   }
 }

@@ -31,8 +31,7 @@ fn reject(person: Person, edit tx: Tx, id: Int) -> Saved {
 }
 
 fn decide(person: Person, edit tx: Tx, id: Int, status: Status) -> Case {
-  rows = access.visible_requests(person)
-  case = error.found(tx.find<Case>(rows, id))
+  case = error.found(tx.find<Case>(access.visible_requests(person), id))
   if not person.may_decide(case.requester_id, case.department_id) {
     fail error.forbidden(
       "A request is decided by a manager of its department who didn't submit it."
@@ -43,11 +42,19 @@ fn decide(person: Person, edit tx: Tx, id: Int, status: Status) -> Case {
     fail error.conflict("It has already been decided or canceled.", code: "already_decided")
   }
 
-  tx.must_change("""
-    update {rows} set status = {status}, decided_by = {person.id}, decided_at = now()
-    where id = {id}
-    """)
+  save_decision(person, edit tx, case, status)
   case
+}
+
+fn save_decision(person: Person, edit tx: Tx, case: Case, status: Status) {
+  proved require case.status == :submitted and case.requester_id != person.id
+  proved require person.role == :admin
+    or (person.role == :manager and person.department_id == case.department_id)
+
+  tx.must_change("""
+    update {access.visible_requests(person)}
+    set status = {status}, decided_by = {person.id}, decided_at = now() where id = {case.id}
+    """)
 }
 
 // Whoever can see a request can cancel it, so that one whose requester has left isn't bought.

@@ -91,6 +91,13 @@ data Charge is Json, Row { department_id: Int, department: Text, total: Money }
 data Charges is Json { departments: List<Charge>, surplus: Money? }
 
 fn show_charges(person: Person, edit tx: Tx, period: Period) -> Charges {
+  claim if person.role == :staff { fails }
+
+  // An order's price, less the surplus and one's own charges, is what the others were charged.
+  claim if succeeds {
+    (result.surplus is not none) == (person.role is :buyer | :admin)
+  }
+
   departments = tx.all<Charge>("""
     select department.id as department_id, department.name as department,
       coalesce(sum(hand_out.charge), 0) as total
