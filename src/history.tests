@@ -1,68 +1,201 @@
-// Runs generated histories on the whole server, and checks the rules of NOTES.md after every step.
-// The checks read the tables themselves, and share nothing with the code.
+// Runs generated histories on the whole server and on model.tests. After every step it checks the
+// rules of NOTES.md in the tables themselves, and compares what people are shown with the model.
+import json
 import keys { KeyChecks }
+import random
 import time
-import server/scenarios { day, move_clock, wait }
+import server/scenarios { TestClient, day, move_clock, wait }
 import server/test_db
+import ./amounts { Money }
 import ./helpers {
-  Office, act, approved, ask, close_order, deliver, open_office, order_now, test_keys, with_server,
+  Office, act, add_item, add_supplier, admin, ask, close_order, deliver, open_office, order_now,
+  test_keys, with_server,
 }
+import ./model { Action, Item, Model, Person, Role, Supplier, days_after }
+import ./views
 
 with scenarios
 with Keys, KeyChecks = test_keys()
 
 type Few = Int where 1 <= it <= 15
-type Pick = Int where 1 <= it <= 3
+type Days = Int where 0 <= it <= 15
+type OneOrTwo = Int where 1 <= it <= 2
+type ItemId = Int where 1 <= it <= 5
+type PersonId = Int where 1 <= it <= 6
+type Movable = PersonId where 2 <= it <= 5
+
+const admin_id = 1
+const buyer_id = 6
+
+// Picks one of several things, counting back from the newest and going round.
+type Pick = Int where 0 <= it <= 15
 
 type Step =
-  | request(is_paper: Bool, units: Few, days_ahead: Few, is_approved: Bool)
-  | approve(Pick)
-  | cancel(Pick)
-  | order_early
-  | receive(is_paper: Bool, units: Few)
-  | close(reorder: Bool)
-  | set_lead_days(Few)
-  | pass_days(Pick)
+  | request(
+    by: PersonId,
+    item: ItemId,
+    other_item: ItemId?,
+    units: Few,
+    days_ahead: Days,
+    is_approved: Bool,
+  )
+  | act(by: PersonId, action: Action, request: Pick)
+  | order_early(supplier: OneOrTwo)
+  | receive(order: Pick, line: Pick, units: Few)
+  | receive_item(order: Pick, item: ItemId, units: Few)
+  | receive_rest(order: Pick)
+  | close(order: Pick, reorder: Bool)
+  | set_terms(supplier: OneOrTwo, lead_days: Days, minimum_in_tens: Pick)
+  | set_item(item: ItemId, case_size: Few, price_level: Few, is_available: Bool)
+  | move(person: Movable, role: Role, department: OneOrTwo)
+  | pass_days(Few)
 
-type Steps = List<Step> where it.size <= 16
+// `clients` has one for each of the model's people.
+type History { world: Model, clients: List<TestClient>, steps_taken: Int = 0 }
 
-fn oldest_open_order() -> Int? {
-  rows = test_db.rows("select min(id) from purchase_order where status = 'open'")
-  (try rows[0][0]).to_int()
+fn History.new() -> History {
+  Office { ann, meg, bob, max, bea, acme, .. } = open_office()
+  bolt = add_supplier("Bolt", 2, 0)
+  _ = add_item(acme, "Ink", 3, 10)
+  _ = add_item(bolt, "Nails", 7, 5)
+  _ = add_item(bolt, "Tape", 1, 6.5)
+
+  world = Model {
+    today: time.date(Clock.now()),
+    people: [
+      Person { name: "admin", role: :admin, department_id: none },
+      Person { name: "ann", role: :staff, department_id: 1 },
+      Person { name: "meg", role: :manager, department_id: 1 },
+      Person { name: "bob", role: :staff, department_id: 2 },
+      Person { name: "max", role: :manager, department_id: 2 },
+      Person { name: "bea", role: :buyer, department_id: none },
+    ],
+    suppliers: [Supplier { lead_days: 5, minimum: 5000 }, Supplier { lead_days: 2, minimum: 0 }],
+    items: [
+      Item { supplier_id: acme, case_size: 12, case_price: 3000 },
+      Item { supplier_id: acme, case_size: 10, case_price: 5000 },
+      Item { supplier_id: acme, case_size: 3, case_price: 1000 },
+      Item { supplier_id: bolt, case_size: 7, case_price: 500 },
+      Item { supplier_id: bolt, case_size: 1, case_price: 650 },
+    ],
+  }
+
+  // It starts with an order that's shared, so that a short history has something to deliver.
+  var history = History { world, clients: [admin(), ann, meg, bob, max, bea] }
+  history.take_step(
+    :request(by: 4, item: 1, other_item: 2, units: 7, days_ahead: 11, is_approved: true)
+  )
+  history.take_step(
+    :request(by: 2, item: 1, other_item: none, units: 6, days_ahead: 4, is_approved: true)
+  )
+  history
 }
 
-fn take_step(office: Office, number: Int, step: Step) {
-  Office { ann, meg, bea, acme, pens, paper, .. } = office
-  reply = match step {
-    :request(is_paper, units, days_ahead, is_approved) => {
-      need_by = time.date(Clock.now() + day * days_ahead)
-      asked = ask(ann, "{need_by}", [(if is_paper { paper } else { pens }, units)])
-      if is_approved { act(meg, "approve", asked.int_at("id")) } else { asked }
+fn History.client(self, person_id: Int) -> read TestClient { @clients[person_id - 1] }
+
+fn picked(pick: Pick, count: Int) -> Int { count - 1 - pick % count }
+
+fn History.open_order(self, pick: Pick) -> Int? {
+  open =
+    List.filled_by(@world.orders.size, at => at).filter(at => @world.orders[at].status == :open)
+  if open.is_empty() { none } else { open[picked(pick, open.size)] }
+}
+
+fn History.act_on(edit self, by: Int, action: Action, request_id: Int) {
+  expect act(@client(by), action.name, request_id).status() == @world.act(by, action, request_id)
+}
+
+fn History.receive(edit self, order_at: Int, lines: [(Int, Int)]) {
+  reply =
+    deliver(@client(buyer_id), views.id_of(@world.orders[order_at]), "note {@steps_taken}", lines)
+  expect reply.status() == @world.deliver(order_at, lines)
+}
+
+// Takes a step on the server and in the model, which have to accept or refuse it alike.
+fn History.apply(edit self, step: Step) {
+  buyer = copy @client(buyer_id)
+  match step {
+    :request(by, item, other_item, units, days_ahead, is_approved) => {
+      need_by = days_after(@world.today, days_ahead)
+      var lines: List<(Int, Int)> = [(item, units)]
+      if other_item is some(other) and other != item { lines.push((other, units / 2 + 1)) }
+      status = @world.submit(by, need_by, lines)
+      expect ask(@client(by), "{need_by}", lines).status() == status
+      if is_approved and status == 201 { @act_on(admin_id, :approve, @world.requests.size) }
     }
-    :approve(id) => act(meg, "approve", id + 2)
-    :cancel(id) => act(ann, "cancel", id)
-    :order_early => order_now(acme)
-    :receive(is_paper, units) => {
-      order = oldest_open_order() else return
-      deliver(bea, order, "note {number}", [(if is_paper { paper } else { pens }, units)])
+    :act(by, action, request) => @act_on(by, action, picked(request, @world.requests.size) + 1)
+    :order_early(supplier) => {
+      expect order_now(supplier).status() == @world.order(supplier, is_early: true)
     }
-    :close(reorder) => close_order(bea, oldest_open_order() else return, reorder)
-    :set_lead_days(days) => bea.patch("/suppliers/{acme}", "\{\"lead_days\":{days}}")
+    :receive(order, line, units) => {
+      at = @open_order(order) else return
+      lines = @world.orders[at].lines
+      @receive(at, [(lines[picked(line, lines.size)].item_id, units)])
+    }
+    :receive_item(order, item, units) => @receive(@open_order(order) else return, [(item, units)])
+    :receive_rest(order) => {
+      at = @open_order(order) else return
+      rest = @world.orders[at].lines.reversed().map(line => (line.item_id, line.missing().size))
+      @receive(at, rest.filter(((_, units)) => units > 0))
+    }
+    :close(order, reorder) => {
+      at = @open_order(order) else return
+      reply = close_order(buyer, views.id_of(@world.orders[at]), reorder)
+      expect reply.status() == @world.close(at, reorder)
+    }
+    :set_terms(supplier, lead_days, minimum_in_tens) => {
+      terms = json.object().put("lead_days", lead_days).put("minimum_order", minimum_in_tens * 10)
+      expect buyer.patch("/suppliers/{supplier}", terms.finish()).status() == 200
+      @world.suppliers[supplier - 1] = Supplier { lead_days, minimum: minimum_in_tens * 1000 }
+    }
+    :set_item(item, case_size, price_level, is_available) => {
+      case_price = price_level * 401  // so that it seldom divides by the size
+      details = json.object()
+        .put("case_size", case_size)
+        .put("case_price", Money.units(case_price))
+        .put("is_available", is_available)
+      expect buyer.patch("/items/{item}", details.finish()).status() == 200
+      @world.items[item - 1] = Item {
+        ..@world.items[item - 1],
+        case_size,
+        case_price,
+        is_available,
+      }
+    }
+    :move(person, role, department) => {
+      details = json.object().put("role", role.name).put("department_id", department)
+      expect admin().patch("/accounts/{person}", details.finish()).status() == 200
+      @world.people[person - 1].role = role
+      @world.people[person - 1].department_id = department
+    }
     :pass_days(days) => {
       move_clock(day * days)
       wait(4s)
-      return
+      @world.today = days_after(@world.today, days)
     }
   }
+}
 
-  // A step may be refused, but never by one of the database's rules.
-  expect reply.status() < 500
+// People take turns to look, since it would be slow for them all to after every step.
+fn History.take_step(edit self, step: Step) {
+  @apply(step)
+  @world.review()
+  @steps_taken += 1
+
+  check_rules()
+  views.match_orders(edit @world, @clients[buyer_id - 1])
+  @check_view(@steps_taken % @clients.size + 1, limit: 100)
+}
+
+fn History.check_view(self, person_id: Int, limit: Int) {
+  views.check_requests(@world, person_id, @client(person_id), limit)
 }
 
 fn check_rules() {
   // Nothing is held once its last safe day has come.
   expect test_db.rows("""
-    select request.id from request join request_line line on line.request_id = request.id, supplier
+    select request.id from request join request_line line on line.request_id = request.id
+      join item on item.id = line.item_id join supplier on supplier.id = item.supplier_id
     where status = 'approved' and unordered > 0 and (now() at time zone 'utc')::date + lead_days >= need_by
     """)
     .is_empty()
@@ -95,16 +228,45 @@ fn check_rules() {
     .is_empty()
 }
 
-test "the rules hold through any history" (steps: Steps) {
-  set_time_limit(5m)
+fn run_history(steps: [Step]) {
   with_server(() => {
-    // It starts with an order that's shared, so that a short history has something to deliver.
-    office = open_office()
-    _ = approved(office.bob, "2027-03-12", [(office.pens, 7), (office.paper, 4)])
-    _ = approved(office.ann, "2027-03-05", [(office.pens, 6)])
-    for number, step in steps {
-      take_step(office, number, step)
-      check_rules()
-    }
+    var history = History()
+    for step in steps { history.take_step(step) }
+
+    for person_id in 1..=history.clients.size { history.check_view(person_id, limit: 3) }
+    for order in history.world.orders { views.check_order(order, history.client(buyer_id)) }
   })
+}
+
+type Steps = List<Step> where it.size <= 16
+
+test "the rules hold through any history" (steps: Steps) {
+  set_time_limit(10m)
+  run_history(steps)
+}
+
+// Favors requests and short deliveries, so that pools fill up, dates tie and orders overlap.
+fn busy_step(edit rng: random.Rng) -> Step {
+  (item, other_item) = (rng.between(1, 5), rng.between(1, 5))
+  (pick, few, days) = (rng.below(16), rng.between(1, 15), rng.below(16))
+  (person, either) = (rng.between(2, 5), rng.between(1, 2))
+  match rng.below(32) {
+    0..=9 => :request(person, item, other_item, few, days, is_approved: rng.chance(0.6))
+    10..=15 => :act(rng.between(1, 6), Action.all[rng.below(3)], pick / 3)
+    16..=21 => :receive(pick, line: rng.below(3), units: few)
+    22 => :receive_rest(pick)
+    23..=24 => :close(pick, reorder: rng.chance(0.7))
+    25 => :order_early(either)
+    26 => :set_terms(either, days / 2, pick)
+    27 => :set_item(item, few, price_level: rng.between(1, 15), is_available: rng.chance(0.8))
+    28 => :move(person, role: if rng.chance(0.5) { :staff } else { :manager }, department: either)
+    else => :pass_days(either)
+  }
+}
+
+test "the rules hold through a long, busy history" {
+  set_time_limit(10m)
+  var rng = random.new(each(0..12)), steps = List<Step>()
+  for _ in 0..100 { steps.push(busy_step(edit rng)) }
+  run_history(steps)
 }

@@ -1,0 +1,202 @@
+// A slow, plain version of the service, for history.tests to compare it with. It's written from
+// SPEC.md and NOTES.md, follows every unit by itself, and must share no code with the service.
+//
+// Each change returns the status that its route should answer with. People, suppliers, items and
+// requests are numbered from 1, in the order of their lists. Money is in cents.
+import time { Date }
+
+pub type Role = staff | manager | buyer | admin
+pub type Action = approve | reject | cancel
+pub type RequestStatus = submitted | approved | rejected | canceled
+pub type OrderStatus = open | delivered | closed
+
+pub data Person { name: Text, role: Role, department_id: Int? }
+pub data Supplier { lead_days: Int, minimum: Int }
+pub data Item { supplier_id: Int, case_size: Int, case_price: Int, is_available: Bool = true }
+pub data Wanted { item_id: Int, quantity: Int, unordered: Int, dropped: Int = 0 }
+
+pub data Request {
+  id: Int,
+  requester_id: Int,
+  department_id: Int,
+  need_by: Date,
+  lines: List<Wanted>,
+  status: RequestStatus = :submitted,
+}
+
+// `owners` has the request that each unit is for, or none for surplus.
+pub data Ordered { item_id: Int, item: Item, owners: List<Int?>, received: Int = 0 }
+
+pub data Order {
+  id: Int? = none,  // The server chooses it, since two suppliers' reviews may run in either order.
+  supplier_id: Int,
+  placed_on: Date,
+  expected_on: Date,
+  lines: List<Ordered>,
+  status: OrderStatus = :open,
+}
+
+pub data Model {
+  today: Date,
+  people: List<Person>,
+  suppliers: List<Supplier>,
+  items: List<Item>,
+  requests: List<Request> = [],
+  orders: List<Order> = [],
+}
+
+pub fn days_after(date: Date, days: Int) -> Date {
+  date.plus_days(days) else panic("a history is short")
+}
+
+// ## Requests
+
+pub fn Model.can_see(self, person_id: Int, request: Request) -> Bool {
+  person = @people[person_id - 1]
+  person_id == request.requester_id
+    or person.role is :buyer | :admin
+    or (person.role == :manager and person.department_id == request.department_id)
+}
+
+pub fn Model.submit(edit self, requester_id: Int, need_by: Date, lines: [(Int, Int)]) -> Int {
+  department_id = @people[requester_id - 1].department_id else return 403
+  if lines.any(((item_id, _)) => not @items[item_id - 1].is_available) { return 400 }
+  @requests.push(Request {
+    id: @requests.size + 1,
+    requester_id,
+    department_id,
+    need_by,
+    lines: lines.sorted()
+      .map(((item_id, quantity)) => Wanted { item_id, quantity, unordered: quantity }),
+  })
+
+  201
+}
+
+pub fn Model.act(edit self, person_id: Int, action: Action, request_id: Int) -> Int {
+  if not @can_see(person_id, @requests[request_id - 1]) { return 404 }
+  role = @people[person_id - 1].role
+  edit request = @requests[request_id - 1]
+  if action == :cancel {
+    if request.lines.all(line => line.unordered == 0) { return 409 }
+  } else {
+    if person_id == request.requester_id or role is :staff | :buyer { return 403 }
+    if request.status != :submitted { return 409 }
+  }
+
+  request.status = match action {
+    :approve => :approved
+    :reject => :rejected
+    :cancel => :canceled
+  }
+
+  if action != :approve {
+    for edit line in request.lines { line.dropped += replace(edit line.unordered, 0) }
+  }
+
+  200
+}
+
+// ## Ordering
+
+// Returns the request that each of an item's pooled units is for, in the order that they're served.
+fn Model.pooled(self, item_id: Int) -> List<Int> {
+  var owners = List<Int>()
+  for request in @requests.filter(request => request.status == :approved) {
+    for line in request.lines {
+      if line.item_id == item_id { owners.grow_by(line.unordered, request.id) }
+    }
+  }
+
+  owners.sorted_by(id => @requests[id - 1].need_by)
+}
+
+fn Model.first_need(self, item_id: Int) -> Date { @requests[@pooled(item_id)[0] - 1].need_by }
+
+pub fn cost(lines: [Ordered]) -> Int {
+  lines.sum(line => line.owners.size / line.item.case_size * line.item.case_price)
+}
+
+fn Model.take_from_pool(edit self, item_id: Int) -> Ordered {
+  item = @items[item_id - 1]
+  var owners: List<Int?> = @pooled(item_id).map(id => some(id))
+  while owners.size % item.case_size != 0 { owners.push(none) }
+  for edit request in @requests {
+    for edit line in request.lines {
+      if request.status == :approved and line.item_id == item_id { line.unordered = 0 }
+    }
+  }
+
+  Ordered { item_id, item, owners }
+}
+
+fn made_up_with(take lines: List<Ordered>, at: Int, minimum: Int) -> List<Ordered> {
+  while cost(lines) < minimum { lines[at].owners.grow_by(lines[at].item.case_size, none) }
+  lines
+}
+
+pub fn Model.order(edit self, supplier_id: Int, is_early: Bool) -> Int {
+  Supplier { lead_days, minimum } = @suppliers[supplier_id - 1]
+  expected_on = days_after(@today, lead_days)
+  var lines = List<Ordered>(), can_wait = List<Int>()
+  for id in 1..=@items.size {
+    if @items[id - 1].supplier_id != supplier_id or @pooled(id).is_empty() { continue }
+    if is_early or @first_need(id) <= expected_on {
+      lines.push(@take_from_pool(id))
+    } else {
+      can_wait.push(id)
+    }
+  }
+
+  if lines.is_empty() { return 409 }
+  for id in can_wait.sorted_by(id => @first_need(id)) {
+    if cost(lines) < minimum { lines.push(@take_from_pool(id)) }
+  }
+
+  choices = List.filled_by(lines.size, at => made_up_with(lines, at, minimum))
+  cheapest = choices.sorted_by(choice => cost(choice))[0].sorted_by(line => line.item_id)
+  @orders.push(Order { supplier_id, placed_on: @today, expected_on, lines: cheapest })
+  201
+}
+
+// Call this after every step. The service has to work out for itself when a review is needed.
+pub fn Model.review(edit self) {
+  for supplier_id in 1..=@suppliers.size { _ = @order(supplier_id, is_early: false) }
+}
+
+// ## Deliveries
+
+pub fn Ordered.missing(self) -> [Int?] { @owners[@received..] }
+
+// Each line is an item and a number of units.
+pub fn Model.deliver(edit self, order_at: Int, lines: [(Int, Int)]) -> Int {
+  var order = copy @orders[order_at]
+  for (item_id, units) in lines {
+    edit line = order.lines.first_where(line => line.item_id == item_id) else return 400
+    if units > line.missing().size { return 409 }
+    line.received += units
+  }
+
+  if order.lines.all(line => line.missing().is_empty()) { order.status = :delivered }
+  @orders[order_at] = order
+  201
+}
+
+pub fn Model.close(edit self, order_at: Int, reorder: Bool) -> Int {
+  @orders[order_at].status = :closed
+  for ordered in @orders[order_at].lines {
+    for owner in ordered.missing() {
+      edit request = @requests[(owner else continue) - 1]
+      for edit line in request.lines {
+        if line.item_id != ordered.item_id { continue }
+        if reorder and request.status != :canceled {
+          line.unordered += 1
+        } else {
+          line.dropped += 1
+        }
+      }
+    }
+  }
+
+  200
+}
