@@ -108,7 +108,8 @@ fn History.act_on(edit self, by: Int, action: Action, request_id: Int) {
 fn History.receive(edit self, order_at: Int, lines: [(Int, Int)]) {
   reply =
     deliver(@client(buyer_id), views.id_of(@world.orders[order_at]), "note {@steps_taken}", lines)
-  expect reply.status() == @world.deliver(order_at, lines)
+  id = if reply.status() == 201 { reply.int_at("id") } else { 0 }
+  expect reply.status() == @world.deliver(order_at, id, lines)
 }
 
 // Takes a step on the server and in the model, which have to accept or refuse it alike.
@@ -184,11 +185,11 @@ fn History.take_step(edit self, step: Step) {
 
   check_rules()
   views.match_orders(edit @world, @clients[buyer_id - 1])
-  @check_view(@steps_taken % @clients.size + 1, limit: 100)
+  @viewer(@steps_taken % @clients.size + 1, page_size: 100).check_lists()
 }
 
-fn History.check_view(self, person_id: Int, limit: Int) {
-  views.check_requests(@world, person_id, @client(person_id), limit)
+fn History.viewer(self, person_id: Int, page_size: Int) -> views.Viewer {
+  views.Viewer { world: @world, person_id, client: @client(person_id), page_size }
 }
 
 fn check_rules() {
@@ -233,8 +234,15 @@ fn run_history(steps: [Step]) {
     var history = History()
     for step in steps { history.take_step(step) }
 
-    for person_id in 1..=history.clients.size { history.check_view(person_id, limit: 3) }
-    for order in history.world.orders { views.check_order(order, history.client(buyer_id)) }
+    for person_id in 1..=history.clients.size {
+      history.viewer(person_id, page_size: 3).check_lists()
+      history.viewer(person_id, page_size: 100).check_filters()
+    }
+
+    for order in history.world.orders {
+      views.check_order(order, history.client(buyer_id))
+      history.viewer(buyer_id, page_size: 3).check_cases(order)
+    }
   })
 }
 

@@ -36,6 +36,16 @@ pub data Order {
   status: OrderStatus = :open,
 }
 
+// One unit that has arrived.
+pub data Unit {
+  delivery_id: Int,
+  order_id: Int?,
+  received_on: Date,
+  item_id: Int,
+  owner: Int?,
+  price: Int,
+}
+
 pub data Model {
   today: Date,
   people: List<Person>,
@@ -43,6 +53,7 @@ pub data Model {
   items: List<Item>,
   requests: List<Request> = [],
   orders: List<Order> = [],
+  arrived: List<Unit> = [],
 }
 
 pub fn days_after(date: Date, days: Int) -> Date {
@@ -168,17 +179,31 @@ pub fn Model.review(edit self) {
 
 pub fn Ordered.missing(self) -> [Int?] { @owners[@received..] }
 
+fn Ordered.paid(self) -> Int { @received * @item.case_price / @item.case_size }
+
 // Each line is an item and a number of units.
-pub fn Model.deliver(edit self, order_at: Int, lines: [(Int, Int)]) -> Int {
-  var order = copy @orders[order_at]
+pub fn Model.deliver(edit self, order_at: Int, delivery_id: Int, lines: [(Int, Int)]) -> Int {
+  var order = copy @orders[order_at], arrived = List<Unit>()
   for (item_id, units) in lines {
     edit line = order.lines.first_where(line => line.item_id == item_id) else return 400
     if units > line.missing().size { return 409 }
-    line.received += units
+    for _ in 0..units {
+      (owner, paid) = (line.owners[line.received], line.paid())
+      line.received += 1
+      arrived.push(Unit {
+        delivery_id,
+        order_id: @orders[order_at].id,
+        received_on: @today,
+        item_id,
+        owner,
+        price: line.paid() - paid,
+      })
+    }
   }
 
   if order.lines.all(line => line.missing().is_empty()) { order.status = :delivered }
   @orders[order_at] = order
+  @arrived.append(arrived)
   201
 }
 

@@ -3,7 +3,7 @@ import json { Json }
 import time { Date }
 import server/scenarios { TestClient }
 import ./amounts { Money }
-import ./model { Model, Order, Request, cost }
+import ./model { Model, Order, Request, Unit, cost, days_after }
 
 data Listed<T> { items: List<T>, next: Text? }
 Listed<T: Json> is Json
@@ -16,6 +16,50 @@ fn read_all<T: Json + Owned>(client: TestClient, path: Str) -> List<T> {
     items.append(take page.items)
     after = "&after={page.next else return items}"
   }
+}
+
+pub data Viewer { world: read Model, person_id: Int, client: read TestClient, page_size: Int }
+
+fn Viewer.requests(self) -> List<Request> {
+  @world.requests.filter(request => @world.can_see(@person_id, request))
+}
+
+fn Viewer.is_buyer(self) -> Bool { @world.people[@person_id - 1].role is :buyer | :admin }
+
+fn Viewer.requester_of(self, request: Request) -> Text {
+  @world.people[request.requester_id - 1].name
+}
+
+const departments: List<Text> = ["Art", "Biology"]
+
+pub fn Viewer.check_lists(self) {
+  @check_requests()
+  @check_waiting()
+  @check_hand_outs("", @world.arrived)
+  @check_charges("", @world.arrived)
+}
+
+// Tries each filter with the values of a unit that was handed out partway through the history.
+pub fn Viewer.check_filters(self) {
+  arrived = @world.arrived
+  handed_out = arrived.filter(unit => unit.owner is not none)
+  middle = handed_out.get(handed_out.size / 2) else return
+  Unit { delivery_id, received_on, owner, .. } = middle
+
+  for (query, units) in [
+    ("from={received_on}", arrived.filter(unit => unit.received_on >= received_on)),
+    ("to={received_on}", arrived.filter(unit => unit.received_on <= received_on)),
+  ] {
+    @check_hand_outs(query, units)
+    @check_charges(query, units)
+  }
+
+  @check_hand_outs(
+    "delivery_id={delivery_id}",
+    arrived.filter(unit => unit.delivery_id == delivery_id),
+  )
+  @check_hand_outs("request_id={owner else 0}", arrived.filter(unit => unit.owner == owner))
+  @check_hand_outs("department_id=2", arrived.filter(unit => @payer_of(unit) == 2))
 }
 
 // ## Requests
@@ -51,9 +95,8 @@ fn received(order: Order, request: Request, item_id: Int) -> Int {
     .sum(line => line.owners[..line.received].count(owner => owner == request.id))
 }
 
-pub fn check_requests(world: Model, person_id: Int, client: TestClient, limit: Int) {
-  seen = world.requests.filter(request => world.can_see(person_id, request))
-  expected = seen.map(request => ShownRequest {
+fn Viewer.check_requests(self) {
+  expected = @requests().map(request => ShownRequest {
     id: request.id,
     requester_id: request.requester_id,
     department_id: request.department_id,
@@ -63,13 +106,140 @@ pub fn check_requests(world: Model, person_id: Int, client: TestClient, limit: I
       item_id: line.item_id,
       quantity: line.quantity,
       unordered: line.unordered,
-      on_order: world.orders.sum(order => on_order(order, request, line.item_id)),
-      received: world.orders.sum(order => received(order, request, line.item_id)),
+      on_order: @world.orders.sum(order => on_order(order, request, line.item_id)),
+      received: @world.orders.sum(order => received(order, request, line.item_id)),
       dropped: line.dropped,
     }),
   })
 
-  expect read_all<ShownRequest>(client, "/requests?limit={limit}") == expected
+  expect read_all<ShownRequest>(@client, "/requests?limit={@page_size}") == expected
+}
+
+// ## Reports
+
+data Waiting is Json {
+  request_id: Int,
+  requester: Text,
+  department_id: Int,
+  need_by: Date,
+  item_id: Int,
+  units: Int,
+  is_late: Bool,
+  order_by: Date? = none,
+  order_id: Int? = none,
+  expected_on: Date? = none,
+}
+
+fn Viewer.check_waiting(self) {
+  var expected = List<Waiting>()
+  for request in @requests().sorted_by(request => request.need_by) {
+    for line in request.lines {
+      lack = Waiting {
+        request_id: request.id,
+        requester: @requester_of(request),
+        department_id: request.department_id,
+        need_by: request.need_by,
+        item_id: line.item_id,
+        units: line.unordered,
+        is_late: request.need_by < @world.today,
+      }
+
+      if request.status == :approved {
+        supplier = @world.suppliers[@world.items[line.item_id - 1].supplier_id - 1]
+        expected.push(Waiting {
+          ..copy lack,
+          order_by: days_after(request.need_by, -supplier.lead_days),
+        })
+      }
+
+      for order in @world.orders {
+        expected.push(Waiting {
+          ..copy lack,
+          units: on_order(order, request, line.item_id),
+          is_late: lack.is_late or request.need_by < order.expected_on,
+          order_id: order.id,
+          expected_on: order.expected_on,
+        })
+      }
+    }
+  }
+
+  expected.retain(lack => lack.units > 0)
+  expect read_all<Waiting>(@client, "/waiting?limit={@page_size}") == expected
+}
+
+data HandOut is Json {
+  delivery_id: Int,
+  order_id: Int?,
+  received_on: Date,
+  request_id: Int,
+  requester: Text,
+  department_id: Int,
+  department: Text,
+  need_by: Date,
+  item_id: Int,
+  units: Int,
+  charge: Money,
+}
+
+// `units` are those that the query asks about.
+fn Viewer.check_hand_outs(self, query: Str, units: [Unit]) {
+  var expected = List<HandOut>()
+  for same in units.chunks_by(unit => (unit.delivery_id, unit.item_id, unit.owner)) {
+    Unit { delivery_id, order_id, received_on, item_id, owner, .. } = same[0]
+    request = @world.requests[(owner else continue) - 1]
+    if not @world.can_see(@person_id, request) { continue }
+    expected.push(HandOut {
+      delivery_id,
+      order_id,
+      received_on,
+      request_id: request.id,
+      requester: @requester_of(request),
+      department_id: request.department_id,
+      department: departments[request.department_id - 1],
+      need_by: request.need_by,
+      item_id,
+      units: same.size,
+      charge: price_of(same),
+    })
+  }
+
+  if not @is_buyer() {
+    expected.sort_by(each => (each.delivery_id, each.item_id, each.request_id))
+  }
+
+  expect read_all<HandOut>(@client, "/hand-outs?limit={@page_size}&{query}") == expected
+}
+
+fn price_of(units: [Unit]) -> Money { Money.units(units.sum(unit => unit.price)) }
+
+// Returns a department, or none for surplus.
+fn Viewer.payer_of(self, unit: Unit) -> Int? { @world.requests[(try unit.owner) - 1].department_id }
+
+data Charge { department_id: Int, total: Money }
+data Charges is Json { departments: List<Charge>, surplus: Money? = none }
+
+fn Viewer.check_charges(self, query: Str, units: [Unit]) {
+  person = @world.people[@person_id - 1]
+  reply = @client.get("/charges?{query}")
+  if person.role == :staff {
+    expect reply.status() == 403
+    return
+  }
+
+  var expected = Charges { departments: [] }
+  for department_id in 1..=departments.size {
+    charged = units.filter(unit => @payer_of(unit) == department_id)
+    if not charged.is_empty() and (@is_buyer() or person.department_id == department_id) {
+      expected.departments.push(Charge { department_id, total: price_of(charged) })
+    }
+  }
+
+  if @is_buyer() {
+    expected.surplus = price_of(units.filter(unit => unit.owner is none))
+  }
+
+  expect json.decode<Charges>(reply.body) == expected
 }
 
 // ## Orders
@@ -123,4 +293,34 @@ pub fn check_order(order: Order, buyer: TestClient) {
   }
 
   expect json.decode<ShownOrder>(buyer.get("/orders/{id_of(order)}").body) == expected
+}
+
+data Content { request_id: Int, requester: Text, department: Text, units: Int }
+data Case is Json { number: Int, contents: List<Content>, surplus: Int }
+
+pub fn Viewer.check_cases(self, order: Order) {
+  for line in order.lines {
+    var expected = List<Case>()
+    for owners in line.owners.chunks(line.item.case_size) {
+      var contents = List<Content>()
+      for same in owners.chunks_by(owner => owner) {
+        request = @world.requests[(same[0] else continue) - 1]
+        contents.push(Content {
+          request_id: request.id,
+          requester: @requester_of(request),
+          department: departments[request.department_id - 1],
+          units: same.size,
+        })
+      }
+
+      expected.push(Case {
+        number: expected.size + 1,
+        contents,
+        surplus: owners.count(owner => owner is none),
+      })
+    }
+
+    path = "/orders/{id_of(order)}/items/{line.item_id}/cases?limit={@page_size}"
+    expect read_all<Case>(@client, path) == expected
+  }
 }
