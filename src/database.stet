@@ -233,5 +233,32 @@ pub Migrations is db.Schema {
         """,
     ),
     db.step("index_awaited", "create index share_awaited on share (request_id) where awaited > 0"),
+    db_rules.on_insert("request_starts_undecided", "request", "new.status = 'submitted'"),
+    db_rules.on_update(
+      "decided_by_its_manager",
+      "request",
+      """
+        new.status not in ('approved', 'rejected') or exists (
+          select 1 from account where id = new.decided_by
+            and (role = 'admin' or (role = 'manager' and department_id = new.department_id)))
+        """,
+    ),
+    db_rules.on_delete("request_lines_are_kept", "request_line", "false"),
+    db_rules.always(
+      "supplier_is_reviewed",
+      "supplier",
+      "exists (select 1 from review where supplier_id = supplier.id)",
+    ),
+    db_rules.on_update(
+      "order_keeps_its_terms",
+      "order_line",
+      "new.cases = old.cases and new.case_size = old.case_size and new.case_price = old.case_price",
+    ),
+    db_rules.on_update(
+      "ended_order_leaves_nobody_waiting",
+      "purchase_order",
+      "new.status = 'open' or not exists (select 1 from share where order_id = new.id and awaited > 0)",
+    ),
+    db_rules.on_update("hand_out_is_final", "hand_out", "false"),
   ]
 }

@@ -55,3 +55,37 @@ test "the database refuses a write that breaks a rule" {
       .contains("only_approved_is_ordered")
   })
 }
+
+test "the database refuses to skip an approval, forget a request or rewrite a charge" {
+  with_server(() => {
+    Office { ann, bob, bea, acme, pens, paper, .. } = open_office()
+    _ = approved(ann, "2027-03-25", [(pens, 8), (paper, 1)])
+    _ = approved(bob, "2027-03-20", [(pens, 2)])
+    expect ask(ann, "2027-03-25", [(pens, 1)]).int_at("id") == 3
+    expect deliver(bea, order_now(acme).int_at("id"), "A", [(pens, 3)]).status() == 201
+
+    for name in ["bob", "max", "bea"] {
+      expect objection("""
+        update request set status = 'approved', decided_by = (select id from account where name = {name})
+        where id = 3
+        """)
+        .contains("decided_by_its_manager")
+    }
+
+    // Ann has account 2, in department 1, and her manager has account 3.
+    expect objection("""
+      insert into request (requester_id, department_id, need_by, note, status, decided_by)
+      values (2, 1, '2027-03-25', '', 'approved', 3)
+      """)
+      .contains("request_starts_undecided")
+
+    expect objection("delete from request_line where request_id = 3")
+      .contains("request_lines_are_kept")
+    expect objection("delete from review").contains("supplier_is_reviewed")
+    expect objection("update order_line set case_price = 60 where item_id = {paper}")
+      .contains("order_keeps_its_terms")
+    expect objection("update purchase_order set status = 'closed'")
+      .contains("ended_order_leaves_nobody_waiting")
+    expect objection("update hand_out set charge = 7.50 - charge").contains("hand_out_is_final")
+  })
+}
