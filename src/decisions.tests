@@ -1,7 +1,7 @@
 import keys { KeyChecks }
 import tasks
 import server/scenarios
-import ./helpers { Office, act, admin, ask, open_office, test_keys, with_server }
+import ./helpers { Office, act, add_person, admin, ask, open_office, test_keys, with_server }
 
 with scenarios
 with Keys, KeyChecks = test_keys()
@@ -27,6 +27,16 @@ test "a manager's own request needs someone else" {
     id = ask(meg, "2027-03-20", [(pens, 3)]).int_at("id")
     expect act(meg, "approve", id).status() == 403
     expect act(admin(), "approve", id).status() == 200
+  })
+}
+
+test "an admin's own request needs someone else too" {
+  with_server(() => {
+    Office { meg, pens, .. } = open_office()
+    ada = add_person("ada", "admin", 1)
+    id = ask(ada, "2027-03-20", [(pens, 3)]).int_at("id")
+    expect act(ada, "approve", id).status() == 403
+    expect act(meg, "approve", id).status() == 200
   })
 }
 

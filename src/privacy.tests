@@ -4,7 +4,8 @@ import keys { KeyChecks }
 import server/scenarios { Reply }
 import server/two_worlds { Worlds }
 import ./helpers {
-  Office, act, approved, ask, close_order, deliver, open_office, order_now, test_keys, with_server,
+  Office, act, admin, approved, ask, close_order, deliver, open_office, order_now, test_keys,
+  with_server,
 }
 
 with scenarios
@@ -108,5 +109,25 @@ test "a shared order that arrives whole shows nothing of who else was in it" {
     _ = ann.get("/waiting?limit=1")
     whole = [(pens, order.int_at("lines.0.cases") * 12), (paper, 10)]
     expect deliver(bea, 1, "A", whole).status() == 201
+  })
+}
+
+test "a repeated write shows nothing to another caller, or to a manager who has moved" {
+  with_server(() => {
+    Office { ann, meg, bob, max, pens, .. } = open_office()
+    submitted = [ann, bob].map(
+      person => ask(person.with_header("idempotency-key", "k"), "2027-03-25", [(pens, 3)])
+    )
+    expect submitted.map(reply => reply.text_at("requester")) == ["ann", "bob"]
+
+    retrying = meg.with_header("idempotency-key", "k")
+    expect act(retrying, "approve", 1).text_at("requester") == "ann"
+    expect act(retrying, "approve", 1).text_at("requester") == "ann"
+    expect act(max.with_header("idempotency-key", "k"), "approve", 1).status() == 404
+
+    meg_id = meg.get("/me").int_at("id")
+    expect admin().patch("/accounts/{meg_id}", `{"department_id":2}`).status() == 200
+    repeated = act(retrying, "approve", 1)
+    expect repeated.text_at("code") == "already_done" and not repeated.contains("Pens")
   })
 }
