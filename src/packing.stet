@@ -26,9 +26,6 @@ proof fn ahead_in_queue(queue: [Demand], at: Int) {
   require 0 <= at < queue.size
   require every i in 0..queue.size { is_ahead(queue[i], queue[at]) == (i < at) }
   claim units_ahead(queue, queue[at]) == queue[..at].sum(demand => demand.units)
-
-  prove units_ahead(queue[..at], queue[at]) == queue[..at].sum(demand => demand.units)
-  prove units_ahead(queue[at..], queue[at]) == 0
 }
 
 // The order in which requests are served.

@@ -166,10 +166,6 @@ pub fn plan_due(pools: [Pool], terms: Terms, today: Date) -> List<Line> {
   chosen = choose(pools, terms, today)
   lines = plan_all(chosen, terms.minimum_order)
   prove lines.map(line => line.pool) == chosen
-  prove every at in 0..=lines.size {
-    lines[..at].sum(earlier => needed_cents(earlier.pool))
-      == chosen[..at].sum(pool => needed_cents(pool))
-  }
 
   lines
 }

@@ -87,10 +87,6 @@ pub fn split(awaited: [Demand], arrival: Arrival) -> Split {
     invariant hand_outs.map(given => given.awaited) == queue[..at]
 
     invariant handed_out == min(queue[..at].sum(earlier => earlier.units), arrival.units)
-    invariant every i in 0..at {
-      hand_outs[i].units
-        == min(max(arrival.units - queue[..i].sum(earlier => earlier.units), 0), queue[i].units)
-    }
 
     // Once someone has been left short, nothing remains for those behind them.
     invariant every i in 0..at {

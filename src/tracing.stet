@@ -45,7 +45,6 @@ pub proof fn cases_hold_every_unit(line: Line, shares: [Share], surplus: Int) {
   assigned = shares.sum(share => share.demand.units)
   permutation_sum(shares.map(share => share.demand), line.pool.demands, demand => demand.units)
   prove assigned + surplus == line.cases * size
-  prove line.cases >= 0
   prove every number in 1..=line.cases {
     shares.sum(share => in_case(share, size, number)) == count_in_case(0, assigned, size, number)
   } by {
@@ -123,9 +122,7 @@ pub proof fn deliveries_follow_the_cases(demands: [Demand], awaited: [Demand], a
   }
 
   shares = packing.pack(demands)
-  permutation_distinct(shares.map(share => share.demand), demands, demand => demand.request_id)
   prove shares.all_distinct(share => share.demand.request_id)
-  prove has_each_request_once(still_awaited(shares, arrival.earlier_units))
   prove has_each_request_once(awaited)
   prove every at in 0..shares.size {
     every rest in awaited {
@@ -153,25 +150,13 @@ proof fn keeps_its_place(shares: [Share], at: Int, awaited: [Demand], arrived: I
   }
 
   demand = shares[at].demand
-  prove units_ahead(awaited, demand) == units_ahead(still_awaited(shares, arrived), demand)
   lack_is_awaited(shares, demand, arrived)
   lack_of_first(shares, at, arrived)
   prove lack_ahead(shares[..at], demand, arrived)
     == shares[..at].sum(share => share.demand.units - packed_among(share, arrived))
   prove lack_ahead(shares[at..], demand, arrived) == 0
-  prove units_ahead(awaited, demand) == max(shares[at].first_unit - arrived, 0)
   prove every rest in still_awaited(shares, arrived) {
     if rest.request_id == demand.request_id { is_rest_of(rest, shares[at], arrived) }
-  }
-
-  prove every rest in awaited {
-    if rest.request_id == demand.request_id { is_rest_of(rest, shares[at], arrived) }
-  }
-
-  prove every rest in awaited {
-    if is_rest_of(rest, shares[at], arrived) {
-      units_ahead(awaited, rest) == units_ahead(awaited, demand)
-    }
   }
 }
 
