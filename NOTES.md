@@ -25,7 +25,8 @@
 4. Nothing is ordered for me without approval, nothing is ordered twice, and nothing that I asked
    for is forgotten.
 5. My department pays once, for what it was handed, and the charges add up to what was delivered.
-6. Other departments can't see or decide my requests, and nobody approves their own.
+6. Other departments can't see or decide my requests, or see my department's charges, and nobody
+   approves their own.
 
 ## Other rules
 - Days are calendar days in UTC. A need-by date can't be in the past, but may be too soon to meet.
@@ -34,11 +35,13 @@
   an order of the supplier's minimum. So can a longer lead time, or closing an order to reorder.
 - A supplier's other items keep waiting, unless the order is under the minimum. They then join it,
   soonest needed first. If it's still under, it gets surplus cases of whichever of its items costs
-  least to add.
+  least to add. Of two items that are needed as soon, the one that was in the catalog first joins.
 - Of two requests with the same need-by date, the one that was submitted first is served first.
 - Cases are numbered in the order that they're handed out, so the first to arrive is case 1.
 - An order keeps the case sizes and prices of the day it was placed. Money is in one currency.
 - Units are charged when they arrive, to the department that the requester was in when they asked.
+- Someone who moves to another department still sees their own requests, and their old department's
+  managers still see and decide them.
 - A delivery counts units, so a case may come broken. More than was ordered is refused. A delivery
   can't be corrected once it's recorded.
 - Canceling a request drops what hasn't been ordered, and is refused if that's nothing. What's on

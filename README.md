@@ -75,27 +75,52 @@ once, except that asking for a token always makes a new one.
 
 ## What's checked
 
-**Proved,** of the functions that decide, for any input:
-- A day's plan includes every item that someone can't wait for, and is empty if everyone can wait.
+**Proved,** of the functions that decide, for every call that returns:
+- A day's plan includes every item that someone can't wait for, lists no item twice, and is empty if
+  everyone can wait. An item that could wait joins it only while it's under the minimum, soonest
+  needed first.
 - A planned order has enough whole cases for its requests, and meets the minimum. It has a case that
-  nobody needs only if it would be under the minimum without that case.
-- Each request's units get a place in the cases, with no gaps or overlaps, and the rest is surplus.
-- When a delivery is shared out, nobody gets a unit while someone with an earlier date goes without,
-  or gets more than they're waiting for. Every unit is handed out or is surplus, and none is surplus
-  while somebody goes without.
+  nobody needs only if no item was left waiting, and it would be under the minimum without that
+  case. Those cases are all of whichever of its items costs least to add.
+- Each request's units get a place in the cases, by need-by date and then by request number, with no
+  gaps or overlaps, and the rest is surplus. A case's contents and surplus fill it exactly, and a
+  request's units add up over the cases.
+- When a delivery is shared out, nobody gets a unit while someone with an earlier date, or an earlier
+  request for the same date, goes without. Nobody gets more than they're waiting for. Every unit is
+  handed out or is surplus, and none is surplus while somebody goes without.
+- However an order is split into deliveries, each person is handed just the units that were packed
+  for them, counting from case 1.
 - Each charge is within a cent of its units' exact price, and a delivery's charges add up to the
   price of all that has come, less that of what came before, each rounded down to the cent.
-- The test of who may decide a request lets in only its department's managers and admins, and never
-  its requester.
+- An approval or a rejection is saved only for a request that was read as undecided, by its
+  department's manager or an admin, and never by its requester.
+- Only buyers and admins pass the test for a buyer's route, or get the cost of surplus in
+  `/charges` or the ids in `/hand-outs`. Staff are refused `/charges`. The two functions that pick a
+  caller's requests always give staff and managers their role's filter.
 
-**Checked by the database at every commit:** an order's cases equal its assigned units plus its
-surplus, and a new order meets the minimum. A request's units are all unordered, on order, received
-or dropped. Only approved requests are ordered for, and not on their requester's own approval. A
-delivery's units and charges add up, and its reference is used once on an order.
+**The proofs stop at the SQL.** They take it that those functions are given the right rows, with each
+item and request once, and that their answers are saved. They don't say that a filter picks the
+right rows, or that a route uses it. So it isn't proved that departments are kept apart.
 
-**Only tested:** reading the right rows into those functions and saving their answers; that the pools
-are reviewed in time; which other items and surplus cases make up a minimum; ties; the list of each
-case's contents; the reports; who can see what; and races, retries and crashes.
+**Checked by the database at every commit:**
+- An order's cases equal its assigned units plus its surplus, and a new order meets the minimum. Its
+  lines keep their cases and prices, and it can't be ended with somebody still waiting on it.
+- A request's units are all unordered, on order, received or dropped, and its lines aren't deleted.
+- A request starts undecided, and is decided once, by its department's manager or an admin who isn't
+  its requester. Only approved requests are ordered for.
+- A delivery's units and charges add up, its reference is used once on an order, and a hand-out is
+  never edited.
+- Every supplier has a time for its next review.
+
+**Only tested:**
+- Reading and saving the right rows, reviewing the pools in time, and what each person is shown.
+  history.tests runs generated histories on the server and on a plain model, and compares their
+  refusals, requests, orders, cases, hand-outs, charges and waiting lists. The histories have two
+  suppliers, changes of price, case size, minimum and lead time, and people who move.
+- That no reply, refusal, total or page gives staff or a manager another department's requests or
+  charges. privacy.tests compares what they're sent in worlds that differ in what the other
+  department did. NOTES.md says what they can still infer. How long a reply takes isn't tested.
+- Who may call each route, and races, retries and crashes.
 
 **Size.** On four cores, an order of 20,000 request lines took 4 s, and one of 100,000 took 19 s, of
 the 30 s that a call may take. Beside 300 other suppliers' orders, the larger one used up Postgres's
@@ -103,5 +128,6 @@ default `max_pred_locks_per_transaction`, so some of them failed and were tried 
 
 ## The code
 
-In src/, pooling, packing and sharing are the pure rules. ordering and reviews save what they decide,
-access says who may see what, and database has the tables. The other modules are routes.
+In src/, pooling, packing and sharing are the pure rules, and tracing proves that they fit together.
+ordering and reviews save what they decide, access says who may see what, and database has the
+tables. The other modules are routes. When a rule changes, change model.tests or views.tests with it.
