@@ -1,5 +1,6 @@
 import keys { KeyChecks }
-import server/scenarios
+import tasks
+import server/scenarios { wait }
 import ./helpers { add_department, add_person, admin, test_keys, with_server }
 
 with scenarios
@@ -34,5 +35,36 @@ test "the first admin can't be changed" {
     expect admin().post("/accounts/1/token", "").status() == 409
     expect admin().delete("/accounts/1/token").status() == 409
     expect admin().get("/accounts").text_at("items.0.role") == "admin"
+  })
+}
+
+test "an admin who is demoted can't undo that with a call that they'd already begun" {
+  with_server(() => {
+    ada = add_person("ada", "admin", add_department("Art"))
+    (undone, demoted) = tasks.all(
+      () => ada.with_slow_body(1s).patch("/accounts/2", `{"role":"admin"}`),
+      () => {
+        wait(500ms)
+        admin().patch("/accounts/2", `{"role":"staff"}`)
+      },
+    )
+
+    expect demoted.status() == 200 and undone.status() == 403
+    expect ada.get("/me").text_at("role") == "staff"
+  })
+}
+
+test "an admin whose token is ended can't get another with a call that they'd already begun" {
+  with_server(() => {
+    ada = add_person("ada", "admin", none)
+    (renewed, ended) = tasks.all(
+      () => ada.with_slow_body(1s).post("/accounts/2/token", "\{}"),
+      () => {
+        wait(500ms)
+        admin().delete("/accounts/2/token")
+      },
+    )
+
+    expect ended.status() == 204 and renewed.status() == 401
   })
 }
