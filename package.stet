@@ -10,3 +10,7 @@ limits src/main.stet
   only src/access, src/ordering may use src/access.all_requests
   only src/reviews may use src/access.reviews
   nobody may use db.unchecked
+
+  // The library's callers are checked only as a call arrives. Those in src/access.stet are checked
+  // again in its transaction.
+  nobody may use http.SignedIn.admit, http.Staff.admit, http.MaybeStaff.admit, verbs.HasRole.admit
