@@ -51,6 +51,7 @@
 - The waiting list has approved requests' missing units, and not requests that await a decision.
 - Only buyers see a hand-out's `id`, since it counts who was served earlier. Their list is in that
   order, and everyone else's is by delivery, item and request.
+- A change of role, or the end of a token, also applies to calls that are still being sent.
 - The first admin signs in with ADMIN_TOKEN, and no route can change that account.
 - A request has up to 100 items and 100,000 units of each, and a delivery up to 1,000 items. A case
   has up to 100,000 units and costs 0.01 to 1,000,000. A minimum is up to 1,000,000, and a lead time

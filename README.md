@@ -95,8 +95,9 @@ once, except that asking for a token always makes a new one.
 - An approval or a rejection is saved only for a request that was read as undecided, by its
   department's manager or an admin, and never by its requester.
 - Only buyers and admins pass the test for a buyer's route, or get the cost of surplus in
-  `/charges` or the ids in `/hand-outs`. Staff are refused `/charges`. The two functions that pick a
-  caller's requests always give staff and managers their role's filter.
+  `/charges` or the ids in `/hand-outs`, and only admins pass the test for an admin's. Staff are
+  refused `/charges`. The two functions that pick a caller's requests always give staff and managers
+  their role's filter.
 
 **The proofs stop at the SQL.** They take it that those functions are given the right rows, with each
 item and request once, and that their answers are saved. They don't say that a filter picks the
@@ -120,7 +121,8 @@ right rows, or that a route uses it. So it isn't proved that departments are kep
 - That no reply, refusal, total or page gives staff or a manager another department's requests or
   charges. privacy.tests compares what they're sent in worlds that differ in what the other
   department did. NOTES.md says what they can still infer. How long a reply takes isn't tested.
-- Who may call each route, and races, retries and crashes.
+- Who may call each route, even if they lose their role or token during the call.
+- Races, retries and crashes.
 
 **Size.** On four cores, an order of 20,000 request lines took 4 s, and one of 100,000 took 19 s, of
 the 30 s that a call may take. Beside 300 other suppliers' orders, the larger one used up Postgres's

@@ -9,7 +9,6 @@ import server/auth
 import server/db { Tx }
 import server/http { SignedIn }
 import server/jobs_sql
-import server/row
 import server/tables
 import server/verbs
 
@@ -20,28 +19,39 @@ pub type Role = staff | manager | buyer | admin
 pub Role is Json
 pub Role is Row
 
-// The library's name for its highest rank is Staff, which here would mean those who ask for things.
-pub type Admin = http.Staff<Text>
-
 // A migration adds this account.
 pub const first_admin_id = 1
+
+// What a caller signed in with. The first admin's token isn't stored, so it has no hash.
+pub type Credential { account_id: Int, token_hash: [u8; 32]? }
+
+fn Credential.account(self) -> Text { "{@account_id}" }
 
 data TokenOwner is Row { id: Int, role: Role }
 
 // The first admin's token is a setting. Every other is stored, as its hash.
-pub fn sign_in(request: http.SignInRequest, admin_token: keys.Key) -> auth.SignIn<Text> {
+pub fn sign_in(request: http.SignInRequest, admin_token: keys.Key) -> auth.SignIn<Credential> {
   proof = auth.verify_key("ADMIN_TOKEN", request.bearer(), admin_token) catch e {
     return auth.key_unavailable(e)
   }
 
   if proof is not none {
-    return auth.by_proof_lookup(proof, _ => :found("{first_admin_id}", Int(Role.admin)))
+    first_admin = Credential { account_id: first_admin_id, token_hash: none }
+    return auth.by_proof_lookup_with_id(
+      proof,
+      _ => :found(first_admin, Int(Role.admin)),
+      found => found.account(),
+    )
   }
 
-  auth.by_hash(request.bearer(), hash => {
-    owner = Accounts.whole().find_by_token<TokenOwner>("token_hash", hash) else return :unknown
-    :found("{owner.id}", Int(owner.role))
-  })
+  auth.by_hash_with_id(
+    request.bearer(),
+    hash => {
+      owner = Accounts.whole().find_by_token<TokenOwner>("token_hash", hash) else return :unknown
+      :found(Credential { account_id: owner.id, token_hash: hash }, Int(owner.role))
+    },
+    found => found.account(),
+  )
 }
 
 // Anyone who's signed in, with their role and department as the request's transaction sees them.
@@ -49,13 +59,15 @@ pub check Person { pub readonly id: Int, pub readonly department_id: Int?, pub r
 
 data Standing is Row { id: Int, department_id: Int?, role: Role }
 
-pub Person is verbs.Caller<Text> {
+pub Person is verbs.Caller<Credential> {
   checks = ["account"]
 
-  fn admit(take by: SignedIn<Text>, _given: (), edit tx: Tx) -> Person {
-    id = by.id.to_int() else panic("sign_in gives an account's id")
-    found = row.required(tx.find<Standing>(Accounts.rows(), id))
-    Person { id, department_id: found.department_id, role: found.role }
+  fn admit(take by: SignedIn<Credential>, _given: (), edit tx: Tx) -> Person {
+    // The token may have been ended or replaced since `sign_in` saw it.
+    holders = Accounts.rows().where("token_hash is not distinct from {by.id.token_hash}")
+    found = tx.find<Standing>(holders, by.id.account_id)
+      else fail error.new(401, "That token has been ended or replaced.")
+    Person { id: found.id, department_id: found.department_id, role: found.role }
   }
 
   fn rank(self) -> Int { Int(@role) }
@@ -64,15 +76,32 @@ pub Person is verbs.Caller<Text> {
 // Someone who runs purchasing for every department. An admin may too.
 pub check Buyer { pub readonly person: Person }
 
-pub Buyer is verbs.Caller<Text> {
+pub Buyer is verbs.Caller<Credential> {
   checks = ["buyer"]
 
-  fn admit(take by: SignedIn<Text>, _given: (), edit tx: Tx) -> Buyer {
+  fn admit(take by: SignedIn<Credential>, _given: (), edit tx: Tx) -> Buyer {
     claim if succeeds { result.person.role is :buyer | :admin }
 
     person = Person.admit(by, (), edit tx)
     if not person.is_buyer() { fail error.forbidden("Only a buyer may do that.") }
     Buyer { person }
+  }
+
+  fn rank(self) -> Int { Int(@person.role) }
+}
+
+pub check Admin { pub readonly person: Person }
+
+pub Admin is verbs.Caller<Credential> {
+  checks = ["admin"]
+
+  // Staff is the library's name for its highest rank, whose writes it notes in the log.
+  fn admit(take by: http.Staff<Credential>, _given: (), edit tx: Tx) -> Admin {
+    claim if succeeds { result.person.role == :admin }
+
+    person = Person.admit(http.caller_of_staff(by), (), edit tx)
+    if person.role != :admin { fail error.forbidden("Only an admin may do that.") }
+    Admin { person }
   }
 
   fn rank(self) -> Int { Int(@person.role) }

@@ -7,13 +7,13 @@ import server/db { Page, Tx }
 import server/http { Created }
 import server/row
 import server/verbs { Verbs }
-import ./access { Admin, Person, Role }
+import ./access { Admin, Credential, Person, Role }
 import ./fields { Name, Paging }
 import ./replies { Saved, saved }
 
-pub fn add_routes(edit router: http.Router<Text>) {
+pub fn add_routes(edit router: http.Router<Credential>) {
   router.query("GET /me", show_own_account)
-  router.read("GET /accounts", list_accounts)
+  router.query("GET /accounts", list_accounts)
   router.change_then("POST /accounts", add_account, show_added)
   router.change_then("PATCH /accounts/:id", change_account, show_changed)
 
@@ -30,8 +30,8 @@ fn show_own_account(person: Person, edit tx: Tx) -> Account {
   row.required(tx.find<Account>(access.own_account(person), person.id))
 }
 
-fn list_accounts(admin: Admin, paging: Paging) -> Page<Account> {
-  db.page<Account>(access.accounts(admin), "id", paging.page())
+fn list_accounts(admin: Admin, edit tx: Tx, paging: Paging) -> Page<Account> {
+  tx.page<Account>(access.accounts(admin), "id", paging.page())
 }
 
 fn add_account(admin: Admin, edit tx: Tx, new: Details) -> Saved {

@@ -5,11 +5,11 @@ import sql { Row }
 import server/db { Page, Tx }
 import server/http
 import server/verbs { Verbs }
-import ./access { Buyer }
+import ./access { Buyer, Credential }
 import ./amounts { CaseSize }
 import ./packing
 
-pub fn add_routes(edit router: http.Router<Text>) {
+pub fn add_routes(edit router: http.Router<Credential>) {
   router.query("GET /orders/:order_id/items/:item_id/cases", list_cases)
 }
 

@@ -4,12 +4,12 @@ import server/db { Tx }
 import server/http
 import server/row
 import server/verbs { Verbs }
-import ./access { Buyer }
+import ./access { Buyer, Credential }
 import ./orders
 import ./replies { Saved, saved }
 import ./reviews
 
-pub fn add_routes(edit router: http.Router<Text>) {
+pub fn add_routes(edit router: http.Router<Credential>) {
   router.change_then("POST /orders/:id/close", close, orders.find)
 }
 

@@ -5,12 +5,12 @@ import time { Date }
 import server/db { Tx }
 import server/http
 import server/verbs { Verbs }
-import ./access { Person }
+import ./access { Credential, Person }
 import ./replies { Saved, saved }
 import ./requests { Status }
 import ./reviews
 
-pub fn add_routes(edit router: http.Router<Text>) {
+pub fn add_routes(edit router: http.Router<Credential>) {
   router.change_then("POST /requests/:id/approve", approve, requests.find)
   router.change_then("POST /requests/:id/reject", reject, requests.find)
   router.change_then("POST /requests/:id/cancel", cancel, requests.find)

@@ -7,7 +7,7 @@ import time { Date }
 import server/db { Page, Tx }
 import server/http { Created }
 import server/verbs { Verbs }
-import ./access { Buyer }
+import ./access { Buyer, Credential }
 import ./amounts { CasePrice, CaseSize, Money }
 import ./fields { Name, Paging }
 import ./orders
@@ -15,7 +15,7 @@ import ./pooling { Demand }
 import ./replies { Saved, saved }
 import ./sharing { Arrival }
 
-pub fn add_routes(edit router: http.Router<Text>) {
+pub fn add_routes(edit router: http.Router<Credential>) {
   router.query("GET /orders/:order_id/deliveries", list_deliveries)
   router.change_then("POST /orders/:order_id/deliveries", receive, show_received)
 }

@@ -3,23 +3,23 @@ import error
 import json { Json }
 import sql { Row }
 import server/db { Page, Tx }
-import server/http { Created, SignedIn }
+import server/http { Created }
 import server/verbs { Verbs }
-import ./access { Admin }
+import ./access { Admin, Credential, Person }
 import ./fields { Name, Paging }
 import ./replies { Saved, saved }
 
-pub fn add_routes(edit router: http.Router<Text>) {
-  router.read("GET /departments", list_departments)
+pub fn add_routes(edit router: http.Router<Credential>) {
+  router.query("GET /departments", list_departments)
   router.change_then("POST /departments", add_department, show_added)
 }
 
 data Department is Json, Row { id: Int, name: Text }
 data NewDepartment is Json { name: Name }
 
-fn list_departments(_: SignedIn<Text>, paging: Paging) -> Page<Department> {
+fn list_departments(_: Person, edit tx: Tx, paging: Paging) -> Page<Department> {
   departments: sql.Rows<Department> = "select * from department"
-  db.page<Department>(departments, "id", paging.page())
+  tx.page<Department>(departments, "id", paging.page())
 }
 
 fn add_department(_: Admin, edit tx: Tx, new: NewDepartment) -> Saved {

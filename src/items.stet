@@ -3,15 +3,15 @@ import error
 import json { Json }
 import sql { Row }
 import server/db { Page, Tx }
-import server/http { Created, SignedIn }
+import server/http { Created }
 import server/verbs { Verbs }
-import ./access { Buyer }
+import ./access { Buyer, Credential, Person }
 import ./amounts { CasePrice, CaseSize }
 import ./fields { Name, Paging }
 import ./replies { Saved, saved }
 
-pub fn add_routes(edit router: http.Router<Text>) {
-  router.read("GET /items", list_items)
+pub fn add_routes(edit router: http.Router<Credential>) {
+  router.query("GET /items", list_items)
   router.change_then("POST /suppliers/:supplier_id/items", add_item, show_added)
   router.change_then("PATCH /items/:id", change_item, show_changed)
 }
@@ -34,10 +34,10 @@ data Details is Json, Row {
 
 data Filter is http.Query { supplier_id: Int? = none }
 
-fn list_items(_: SignedIn<Text>, filter: Filter, paging: Paging) -> Page<Item> {
+fn list_items(_: Person, edit tx: Tx, filter: Filter, paging: Paging) -> Page<Item> {
   var items: sql.Rows<Item> = "select * from item"
   if filter.supplier_id is some(id) { items = items.where("supplier_id = {id}") }
-  db.page<Item>(items, "id", paging.page())
+  tx.page<Item>(items, "id", paging.page())
 }
 
 // The table's unique key answers 409 if the supplier has an item of that name.

@@ -8,7 +8,7 @@ import system
 import server/config
 import server/db { Db, Tx }
 import server/http
-import ./access { Role }
+import ./access { Credential, Role }
 import ./accounts
 import ./cases
 import ./closing
@@ -24,7 +24,7 @@ import ./reviews
 import ./suppliers
 import ./tracing
 
-fn add_routes(edit router: http.Router<Text>) {
+fn add_routes(edit router: http.Router<Credential>) {
   departments.add_routes(edit router)
   accounts.add_routes(edit router)
   suppliers.add_routes(edit router)

@@ -7,13 +7,13 @@ import time { Date }
 import server/db { Page, Tx }
 import server/http { Created }
 import server/verbs { Verbs }
-import ./access { Buyer }
+import ./access { Buyer, Credential }
 import ./amounts { Money }
 import ./fields { Paging }
 import ./ordering
 import ./replies { Saved, saved }
 
-pub fn add_routes(edit router: http.Router<Text>) {
+pub fn add_routes(edit router: http.Router<Credential>) {
   router.query("GET /orders", list_orders)
   router.query("GET /orders/:id", show_order)
   router.change_then("POST /suppliers/:supplier_id/orders", order_now, show_placed)

@@ -6,11 +6,11 @@ import server/db { Page, Tx }
 import server/http
 import server/row
 import server/verbs { Verbs }
-import ./access { Person }
+import ./access { Credential, Person }
 import ./amounts { Money }
 import ./fields { Paging }
 
-pub fn add_routes(edit router: http.Router<Text>) {
+pub fn add_routes(edit router: http.Router<Credential>) {
   router.query("GET /hand-outs", list_hand_outs)
   router.query("GET /charges", show_charges)
   router.query("GET /waiting", list_waiting)

@@ -8,12 +8,12 @@ import server/db { Page, Tx }
 import server/http { Created }
 import server/row
 import server/verbs { Verbs }
-import ./access { Person }
+import ./access { Credential, Person }
 import ./amounts { Quantity }
 import ./fields { Note, Paging }
 import ./replies { Saved, saved }
 
-pub fn add_routes(edit router: http.Router<Text>) {
+pub fn add_routes(edit router: http.Router<Credential>) {
   router.query("GET /requests", list_requests)
   router.query("GET /requests/:id", show_request)
   router.change_then("POST /requests", submit, show_submitted)

@@ -3,17 +3,17 @@ import error
 import json { Json }
 import sql { Row }
 import server/db { Page, Tx }
-import server/http { Created, SignedIn }
+import server/http { Created }
 import server/row
 import server/verbs { Verbs }
-import ./access { Buyer }
+import ./access { Buyer, Credential, Person }
 import ./amounts { LeadDays, MinimumOrder }
 import ./fields { Name, Paging }
 import ./replies { Saved, saved }
 import ./reviews
 
-pub fn add_routes(edit router: http.Router<Text>) {
-  router.read("GET /suppliers", list_suppliers)
+pub fn add_routes(edit router: http.Router<Credential>) {
+  router.query("GET /suppliers", list_suppliers)
   router.change_then("POST /suppliers", add_supplier, show_added)
   router.change_then("PATCH /suppliers/:id", change_supplier, show_changed)
 }
@@ -21,9 +21,9 @@ pub fn add_routes(edit router: http.Router<Text>) {
 data Supplier is Json, Row { id: Int, name: Text, lead_days: LeadDays, minimum_order: MinimumOrder }
 data Details is Json, Row { name: Name, lead_days: LeadDays, minimum_order: MinimumOrder }
 
-fn list_suppliers(_: SignedIn<Text>, paging: Paging) -> Page<Supplier> {
+fn list_suppliers(_: Person, edit tx: Tx, paging: Paging) -> Page<Supplier> {
   suppliers: sql.Rows<Supplier> = "select * from supplier"
-  db.page<Supplier>(suppliers, "id", paging.page())
+  tx.page<Supplier>(suppliers, "id", paging.page())
 }
 
 // The table's unique key answers 409 if the name is taken.
