@@ -5,34 +5,13 @@ The requests and the deliveries are as large as the limits allow. Every unit and
 be accounted for at the end. Set REQUESTS to try a larger pool.
 """
 import datetime
-import json
 import os
-import secrets
-import subprocess
 import time
-import urllib.error
-import urllib.request
 from concurrent.futures import ThreadPoolExecutor
-from decimal import Decimal
+
+from service import ADMIN, TODAY, add_person, call, serving
 
 ITEMS, REQUESTS, LINES, CALLERS = 1000, int(os.environ.get("REQUESTS", 200)), 100, 8
-PORTS = [int(os.environ["PORT"]), int(os.environ["PORT"]) + 1]
-ADMIN = secrets.token_hex(16)
-TODAY = datetime.datetime.now(datetime.timezone.utc).date()
-
-
-def call(token, method, path, body=None):
-    request = urllib.request.Request(
-        f"http://127.0.0.1:{secrets.choice(PORTS)}{path}",
-        method=method,
-        data=None if body is None else json.dumps(body).encode(),
-        headers={"authorization": f"Bearer {token}", "content-type": "application/json"},
-    )
-    try:
-        with urllib.request.urlopen(request, timeout=120) as reply:
-            return json.load(reply, parse_float=Decimal)
-    except urllib.error.HTTPError as refusal:
-        raise SystemExit(f"{method} {path}: {refusal.code} {refusal.read().decode()}")
 
 
 def timed(label, work):
@@ -45,21 +24,6 @@ def timed(label, work):
 def at_once(label, work, inputs):
     with ThreadPoolExecutor(CALLERS) as callers:
         return timed(label, lambda: list(callers.map(work, inputs)))
-
-
-def wait_until_up(port):
-    for _ in range(300):
-        try:
-            return urllib.request.urlopen(f"http://127.0.0.1:{port}/healthz").close()
-        except OSError:
-            time.sleep(0.1)
-    raise SystemExit("the server didn't start")
-
-
-def add_person(name, role, department_id):
-    details = {"name": name, "role": role, "department_id": department_id}
-    account = call(ADMIN, "POST", "/accounts", details)
-    return call(ADMIN, "POST", f"/accounts/{account['id']}/token")["token"]
 
 
 def run():
@@ -126,15 +90,5 @@ def run():
         assert all(line["on_order"] == 100_000 for line in lines)
 
 
-servers = [
-    subprocess.Popen([os.environ["PROGRAM"]], env={**os.environ, "PORT": str(port), "ADMIN_TOKEN": ADMIN})
-    for port in PORTS
-]
-try:
-    for port in PORTS:
-        wait_until_up(port)
+with serving():
     run()
-finally:
-    for server in servers:
-        server.terminate()
-        server.wait()
