@@ -1,15 +1,23 @@
 #!/usr/bin/env python3
-"""A large order can be delivered on a database that has been in use.
+"""From its pool to its closing, an order takes work in proportion to its lines.
 
-Postgres plans a statement by statistics that it gathered earlier, so they never know of the order
-that's being worked on.
+Postgres plans a statement by statistics that it gathered earlier, if it has any, so they never know
+of the order that's being worked on. This counts the rows that it reads, which unlike a time doesn't
+depend on the machine.
 """
 import os
 import subprocess
+import time
 
 from service import ADMIN, add_person, call, serving
 
 TABLES = "item request request_line purchase_order order_line share delivery delivery_line hand_out".split()
+
+# Requests, items, and lines in each request.
+SHAPES = [(3000, 1, 1), (3000, 500, 1), (60, 500, 50)]
+
+# A step that reads all of the lines for each line, request or item takes 500 or more.
+MAX_READS_PER_LINE = 400
 
 
 def sql(statements):
@@ -19,8 +27,11 @@ def sql(statements):
 
 def fill_pool(requests, items, lines):
     """Adds a supplier with approved requests, which have `lines` each. Routes would be slower."""
-    terms = {"name": f"Supplier {sql('select count(*) from supplier')}", "lead_days": 5, "minimum_order": 0}
-    supplier = call(ADMIN, "POST", "/suppliers", terms)["id"]
+    supplier = int(sql("""
+        with added as (
+          insert into supplier (name, lead_days, minimum_order) select count(*), 5, 0 from supplier returning id)
+        insert into review select id, now() + interval '1 day' from added returning supplier_id
+        """))
     sql(f"""
         with stocked as (
           insert into item (supplier_id, name, case_size, case_price, is_available)
@@ -36,18 +47,72 @@ def fill_pool(requests, items, lines):
     return supplier
 
 
-def order_and_deliver(supplier):
-    order = call(ADMIN, "POST", f"/suppliers/{supplier}/orders")
-    lines = [{"item_id": line["item_id"], "units": line["assigned"]} for line in order["lines"]]
-    call(ADMIN, "POST", f"/orders/{order['id']}/deliveries", {"reference": "A", "lines": lines})
+def place_order(supplier):
+    return call(ADMIN, "POST", f"/suppliers/{supplier}/orders")
+
+
+def follow_order(supplier):
+    order = place_order(supplier)
+    path = f"/orders/{order['id']}"
+    call(ADMIN, "GET", f"{path}/items/{order['lines'][0]['item_id']}/cases")
+
+    lines = [{"item_id": line["item_id"], "units": line["assigned"] * 2 // 3} for line in order["lines"]]
+    delivery = call(ADMIN, "POST", f"{path}/deliveries", {"reference": "A", "lines": lines})
+    for person in [ADMIN, staff]:
+        call(person, "GET", f"/hand-outs?delivery_id={delivery['id']}")
+        call(person, "GET", "/waiting")
+
+    call(ADMIN, "GET", "/charges")
+    call(ADMIN, "POST", f"{path}/close", {"reorder": False})
+
+
+def rows_read():
+    """Call this with the servers stopped, since a connection reports its counts as it ends."""
+    others = """
+        select pid from pg_stat_activity
+        where datname = current_database() and backend_type = 'client backend' and pid <> pg_backend_pid()
+        """
+    while sql(others):
+        time.sleep(0.1)
+
+    # Postgres rightly scans the smaller tables, even to find one row.
+    return int(sql("""
+        select (select sum(idx_tup_read) from pg_stat_user_indexes)
+          + (select coalesce(sum(seq_tup_read), 0) from pg_stat_user_tables
+              where relname in ('request_line', 'share', 'hand_out'))
+        """))
+
+
+def check(work, requests, items, lines, has_statistics):
+    supplier = fill_pool(requests, items, lines)
+    if has_statistics:
+        sql(f"analyze {', '.join(TABLES)}")
+
+    before = rows_read()
+    with serving():
+        work(supplier)
+
+    reads = (rows_read() - before) // (requests * lines)
+    case = f"{work.__name__}, {requests} requests of {lines} from {items} items, {has_statistics=}"
+    print(f"{case}: {reads} reads per line", flush=True)
+    if not 0 < reads <= MAX_READS_PER_LINE:
+        failures.append(case)
 
 
 with serving():
-    # The statistics change only when this script says so.
-    sql("".join(f"alter table {table} set (autovacuum_enabled = false);" for table in TABLES))
-    add_person("ann", "staff", call(ADMIN, "POST", "/departments", {"name": "Art"})["id"])
+    staff = add_person("ann", "staff", call(ADMIN, "POST", "/departments", {"name": "Art"})["id"])
 
-    order_and_deliver(fill_pool(requests=20, items=5, lines=2))
-    supplier = fill_pool(requests=200, items=100, lines=100)
-    sql(f"analyze {', '.join(TABLES)}")
-    order_and_deliver(supplier)
+# The statistics change only when this script says so.
+sql("".join(f"alter table {table} set (autovacuum_enabled = false);" for table in TABLES))
+
+failures = []
+
+# A small order doesn't pay for the large one before it.
+check(place_order, requests=200, items=1000, lines=100, has_statistics=False)
+check(place_order, requests=2, items=1000, lines=100, has_statistics=False)
+
+for has_statistics in [False, True]:
+    for shape in SHAPES:
+        check(follow_order, *shape, has_statistics)
+
+assert not failures, failures
