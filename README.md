@@ -123,6 +123,8 @@ right rows, or that a route uses it. So it isn't proved that departments are kep
   department did. NOTES.md says what they can still infer. How long a reply takes isn't tested.
 - Who may call each route, even if they lose their role or token during the call.
 - Races, retries and crashes.
+- That an order takes work in proportion to its lines. test/order_work.py counts the rows that
+  Postgres reads, and needs `psql`.
 
 **Size.** On four cores, an order of 20,000 request lines took 4 s, and one of 100,000 took 19 s, of
 the 30 s that a call may take. Beside 300 other suppliers' orders, the larger one used up Postgres's

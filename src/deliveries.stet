@@ -30,10 +30,12 @@ type NewLines = List<NewLine> where 1 <= it.size <= 1000
 // the same delivery.
 data NewDelivery is Json { reference: Name, lines: NewLines }
 
+data Awaited is Row { item_id: Int, demand: Demand }
+
 fn receive(buyer: Buyer, edit tx: Tx, order_id: Int, new: NewDelivery) -> Saved {
   orders.check_open(edit tx, order_id)
-  item_ids = Set.of(new.lines.map(line => line.item_id))
-  error.check(item_ids.size == new.lines.size, "An item is listed twice.")
+  item_ids = new.lines.map(line => line.item_id)
+  error.check(Set.of(item_ids).size == item_ids.size, "An item is listed twice.")
 
   id = tx.execute_one<Int>("""
     insert into delivery (order_id, reference, received_by, received_on)
@@ -42,14 +44,19 @@ fn receive(buyer: Buyer, edit tx: Tx, order_id: Int, new: NewDelivery) -> Saved 
     """)
     else fail error.conflict("That delivery has been recorded.", code: "already_recorded")
 
-  for line in new.lines { receive_line(buyer, edit tx, id, order_id, line) }
-
-  tx.execute("""
-    update share set awaited = awaited - given.units, received = received + given.units
-    from hand_out given
-    where given.delivery_id = {id} and share.order_id = {order_id}
-      and share.item_id = given.item_id and share.request_id = given.request_id
+  // These are read together, since Postgres may go through all that's awaited to find any of it.
+  shares = tx.all<Awaited>("""
+    select share.item_id, share.request_id, request.need_by, share.awaited as units
+    from share join {access.visible_requests(buyer.person)} on request.id = share.request_id
+    where share.order_id = {order_id} and share.item_id = any({item_ids}) and share.awaited > 0
     """)
+  var awaited = Map<Int, List<Demand>>()
+  for share in shares { awaited.get_or_insert(share.item_id, []).push(share.demand) }
+
+  for line in new.lines {
+    receive_line(edit tx, id, order_id, line, awaited.swap_remove(line.item_id) else [])
+  }
+
   tx.execute("""
     update purchase_order set status = 'delivered'
     where id = {order_id} and not exists (
@@ -69,7 +76,7 @@ data NewHandOut is Row {
   charge: Money,
 }
 
-fn receive_line(buyer: Buyer, edit tx: Tx, delivery_id: Int, order_id: Int, line: NewLine) {
+fn receive_line(edit tx: Tx, delivery_id: Int, order_id: Int, line: NewLine, awaited: [Demand]) {
   NewLine { item_id, units } = line
   ordered = tx.one<Ordered>(
     "select * from order_line where order_id = {order_id} and item_id = {item_id}"
@@ -78,12 +85,6 @@ fn receive_line(buyer: Buyer, edit tx: Tx, delivery_id: Int, order_id: Int, line
   if units > ordered.cases * ordered.case_size - ordered.received {
     fail error.conflict("That's more of an item than is still to come.", code: "more_than_ordered")
   }
-
-  awaited = tx.all<Demand>("""
-    select share.request_id, request.need_by, share.awaited as units
-    from share join {access.visible_requests(buyer.person)} on request.id = share.request_id
-    where share.order_id = {order_id} and share.item_id = {item_id} and share.awaited > 0
-    """)
 
   split = sharing.split(awaited, Arrival {
     units,
@@ -110,6 +111,17 @@ fn receive_line(buyer: Buyer, edit tx: Tx, delivery_id: Int, order_id: Int, line
     units: given.units,
     charge: given.charge,
   }))
+
+  // This isn't a join. Postgres's statistics don't know of a new order or delivery, so it would
+  // expect one row of each, and compare every share with every hand-out.
+  tx.execute("""
+    update share set (awaited, received) = (
+      select share.awaited - given.units, share.received + given.units from hand_out given
+      where given.delivery_id = {delivery_id}
+        and given.item_id = share.item_id and given.request_id = share.request_id)
+    where order_id = {order_id} and item_id = {item_id}
+      and request_id = any({served.map(given => given.awaited.request_id)})
+    """)
 }
 
 // ## Reading

@@ -31,12 +31,15 @@ pub fn find_terms(edit tx: Tx, supplier_id: Int) -> Terms? {
 data Pooled is Row { item_id: Int, case_size: CaseSize, case_price: CasePrice, demand: Demand }
 
 fn read_pools(edit tx: Tx, supplier_id: Int) -> List<Pool> {
+  // The `limit` makes Postgres look up each line's request. It might otherwise try every item with
+  // every request that was ever approved.
   rows = tx.all<Pooled>("""
     select line.item_id, item.case_size, item.case_price,
       line.request_id, request.need_by, line.unordered as units
     from item
       join request_line line on line.item_id = item.id
-      join {access.all_requests()} on request.id = line.request_id
+      cross join lateral (
+        select need_by, status from {access.all_requests()} where id = line.request_id limit 1) request
     where item.supplier_id = {supplier_id} and line.unordered > 0 and request.status = 'approved'
     order by line.item_id
     """)
