@@ -16,6 +16,15 @@
   departments, so gaps count the others'. My item can be ordered early because someone else needs
   it, a short delivery can pass me over, and my charge can differ by a cent according to how many
   units came before mine. These are taken to be allowed by rule 6.
+- **When are two delivery references the same?** Only when they're spelled alike. `DN-1`, `dn-1`
+  and `DN-1 ` are three deliveries, and each is charged, up to what was ordered. A delivery can't be
+  corrected. They could be compared without case and spaces, and a buyer could undo the last one.
+- **Are admins trusted to keep rule 6?** Yes. An admin can make a token for a manager, and approve
+  their own request in that manager's name. Preventing it needs tokens that admins never see.
+- **May a minimum be made up with an item that's no longer available?** It is, so one pen that was
+  asked for earlier can become 100 cases of a discontinued item. A buyer could be asked first.
+- **May someone withdraw a request that's all on order?** No, so it's bought again if its order is
+  closed to reorder. A cancel could be accepted then, just to stop that.
 
 ## What must always hold
 1. Every order is for whole cases and meets the supplier's minimum, and each of its units is either

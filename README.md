@@ -108,9 +108,10 @@ right rows, or that a route uses it. So it isn't proved that departments are kep
   lines keep their cases and prices, and it can't be ended with somebody still waiting on it.
 - A request's units are all unordered, on order, received or dropped, and its lines aren't deleted.
 - A request starts undecided, and is decided once, by its department's manager or an admin who isn't
-  its requester. Only approved requests are ordered for.
-- A delivery's units and charges add up, its reference is used once on an order, and a hand-out is
-  never edited.
+  its requester. Only approved requests are ordered for. This goes by account, and an admin can make
+  a token for anyone's.
+- A delivery's units and charges add up, its reference is used once on an order (as it's spelled),
+  and a hand-out is never edited.
 - Every supplier has a time for its next review.
 
 **Only tested:**
