@@ -1,26 +1,8 @@
 # Notes
 
 ## Open questions about the spec
-- **Who pays for surplus, and may a later request use it?** It's charged to no department, and is
-  reported by itself. It isn't offered to later requests, since the service isn't told what becomes
-  of it.
-- **What if the last safe day comes and the supplier's minimum isn't met?** The order goes out
-  anyway, made up with surplus cases, and nobody is asked first. So a small request can cause an
-  order of the whole minimum.
-- **Does a short delivery serve requests on other orders?** No. It goes to the earliest need-by date
-  among those whose units are in that order.
-- **How does an order reach its supplier?** The service sends nothing. A buyer reads the open orders
-  each day and passes them on, so a supplier's lead time should allow for that.
-- **How much may a department infer about the others?** It's never shown their requests or charges,
-  but pooling has effects that it can see. Requests, orders and deliveries are numbered across
-  departments, so gaps count the others'. My item can be ordered early because someone else needs
-  it, a short delivery can pass me over, and my charge can differ by a cent according to how many
-  units came before mine. These are taken to be allowed by rule 6.
 - **When are two delivery references the same?** Only when they're spelled alike. `DN-1`, `dn-1`
-  and `DN-1 ` are three deliveries, and each is charged, up to what was ordered. A delivery can't be
-  corrected. They could be compared without case and spaces, and a buyer could undo the last one.
-- **Are admins trusted to keep rule 6?** Yes. An admin can make a token for a manager, and approve
-  their own request in that manager's name. Preventing it needs tokens that admins never see.
+  and `DN-1 ` are three deliveries, and each is charged, up to what was ordered.
 - **May a minimum be made up with an item that's no longer available?** It is, so one pen that was
   asked for earlier can become 100 cases of a discontinued item. A buyer could be asked first.
 - **May someone withdraw a request that's all on order?** No, so it's bought again if its order is
@@ -45,6 +27,11 @@
 - A supplier's other items keep waiting, unless the order is under the minimum. They then join it,
   soonest needed first. If it's still under, it gets surplus cases of whichever of its items costs
   least to add. Of two items that are needed as soon, the one that was in the catalog first joins.
+- Nobody is asked before a minimum is made up, so a small request can cause an order of all of it.
+- Surplus is charged to no department, and is reported by itself. It isn't offered to later requests.
+- The service sends nothing to suppliers. A buyer reads the open orders each day and passes them on,
+  so a supplier's lead time should allow for that.
+- A short delivery serves only the requests whose units are in its own order.
 - Of two requests with the same need-by date, the one that was submitted first is served first.
 - Cases are numbered in the order that they're handed out, so the first to arrive is case 1.
 - An order keeps the case sizes and prices of the day it was placed. Money is in one currency.
@@ -60,6 +47,10 @@
 - The waiting list has approved requests' missing units, and not requests that await a decision.
 - Only buyers see a hand-out's `id`, since it counts who was served earlier. Their list is in that
   order, and everyone else's is by delivery, item and request.
+- Rule 6 allows what a department can infer from pooling: gaps in the numbers of requests, orders
+  and deliveries, an item that's ordered early for someone else, a short delivery that passes it
+  over, and a cent of rounding that depends on how many units came before its own.
+- Admins are trusted to keep rule 6. One can make a token for a manager, and act in their name.
 - A change of role, or the end of a token, also applies to calls that are still being sent.
 - The first admin signs in with ADMIN_TOKEN, and no route can change that account.
 - A request has up to 100 items and 100,000 units of each, and a delivery up to 1,000 items. A case
