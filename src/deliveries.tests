@@ -2,7 +2,8 @@ import keys { KeyChecks }
 import tasks
 import server/scenarios
 import ./helpers {
-  Office, approved, deliver, open_office, order_now, progress, received, test_keys, with_server,
+  Office, approved, deliver, open_office, order_now, progress, received, set_minimum, test_keys,
+  with_server,
 }
 
 with scenarios
@@ -46,6 +47,43 @@ test "a delivery that doesn't fit its order is refused whole" {
     expect deliver(bea, order, "A", [(pens, 1)]).status() == 201
     expect deliver(bea, order, "A", [(pens, 1)]).text_at("code") == "already_recorded"
     expect received(id) == 1
+  })
+}
+
+test "a note that's typed again in other capitals, or with spaces around it, is charged once" {
+  with_server(() => {
+    Office { ann, meg, bea, acme, pens, .. } = open_office()
+    set_minimum(acme, 0)
+    id = approved(ann, "2027-03-31", [(pens, 24)])
+    order = order_now(acme).int_at("id")
+
+    expect deliver(bea, order, "DN-1", [(pens, 5)]).status() == 201
+    for reference in ["dn-1", " DN-1 "] {
+      again = deliver(bea, order, reference, [(pens, 5)])
+      expect again.status() == 409 and again.text_at("code") == "already_recorded"
+    }
+
+    expect meg.get("/charges").json_at("departments.0.total") == "12.50"
+    expect received(id) == 5 and progress(id) == [0, 19, 0]
+  })
+}
+
+test "any other difference, or another order, makes another delivery, shown as it was typed" {
+  with_server(() => {
+    Office { ann, bea, acme, pens, .. } = open_office()
+    set_minimum(acme, 0)
+    _ = approved(ann, "2027-03-31", [(pens, 24)])
+    first = order_now(acme).int_at("id")
+    for reference in ["DN-1", "DN 1", "DN-01", " Dn-2 "] {
+      reply = deliver(bea, first, reference, [(pens, 1)])
+      expect reply.status() == 201 and reply.text_at("reference") == reference
+    }
+
+    expect deliver(bea, first, "dn-2", [(pens, 1)]).status() == 409
+    expect bea.get("/orders/{first}/deliveries").text_at("items.3.reference") == " Dn-2 "
+
+    _ = approved(ann, "2027-03-31", [(pens, 24)])
+    expect deliver(bea, order_now(acme).int_at("id"), "dn-1", [(pens, 1)]).status() == 201
   })
 }
 

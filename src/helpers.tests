@@ -39,6 +39,11 @@ pub fn add_supplier(name: Str, lead_days: Int, minimum_order: Money) -> Int {
   admin().post("/suppliers", body.put("minimum_order", minimum_order).finish()).int_at("id")
 }
 
+pub fn set_minimum(supplier_id: Int, minimum_order: Money) {
+  body = json.object().put("minimum_order", minimum_order).finish()
+  expect admin().patch("/suppliers/{supplier_id}", body).status() == 200
+}
+
 pub fn add_item(supplier_id: Int, name: Str, case_size: Int, case_price: Money) -> Int {
   body = json.object().put("name", name).put("case_size", case_size).put("case_price", case_price)
   admin().post("/suppliers/{supplier_id}/items", body.finish()).int_at("id")
