@@ -1,10 +1,12 @@
 import keys { KeyChecks }
+import random
 import tasks
 import server/scenarios
 import ./helpers {
   Office, approved, deliver, open_office, order_now, progress, received, set_minimum, test_keys,
   with_server,
 }
+import ./model
 
 with scenarios
 with Keys, KeyChecks = test_keys()
@@ -84,6 +86,71 @@ test "any other difference, or another order, makes another delivery, shown as i
 
     _ = approved(ann, "2027-03-31", [(pens, 24)])
     expect deliver(bea, order_now(acme).int_at("id"), "dn-1", [(pens, 1)]).status() == 201
+  })
+}
+
+// Some of these only look like a margin, or are only capitals outside A to Z, as the Kelvin sign
+// is.
+const margins: List<Text> = ["", " ", "\t", "\n", "\r", " \r\n\t", "\u{a0}", "\u{c}", "t"]
+
+const notes: List<Text> = [
+  "abcdefghijklmnopqrstuvwxyz",
+  "ABCDEFGHIJKLMNOPQRSTUVWXYZ",
+  "k 1",
+  "K 1",
+  "K  1",
+  "K\t1",
+  "K1",
+  "\u{212a} 1",
+  "é",
+  "É",
+  "[",
+  "\{",
+]
+
+test "however a note is spelled, it's charged the first time and never again" {
+  set_time_limit(5m)
+  var spellings = List<Text>(), rng = random.new(each(0..2))
+  for note in notes {
+    for margin in margins {
+      spellings.append(["{margin}{note}", "{note}{margin}", "{margin}{note}{margin}"])
+    }
+  }
+
+  rng.shuffle(edit spellings)
+  with_server(() => {
+    Office { ann, meg, bea, acme, pens, .. } = open_office()
+    id = approved(ann, "2027-03-31", [(pens, spellings.size)])
+    order = order_now(acme).int_at("id")
+
+    var recorded = List<Text>()
+    for reference in spellings {
+      reply = deliver(bea, order, reference, [(pens, 1)])
+      if recorded.any(earlier => model.is_same_note(reference, earlier)) {
+        expect reply.status() == 409 and reply.text_at("code") == "already_recorded"
+      } else {
+        expect reply.status() == 201 and reply.text_at("reference") == reference
+        recorded.push(reference)
+      }
+    }
+
+    expect received(id) == recorded.size
+    expect meg.get("/charges").json_at("departments.0.total")
+      == "{Money.units(250 * recorded.size)}"
+  })
+}
+
+test "of several spellings of a note that are sent at once, one is recorded" {
+  with_server(() => {
+    Office { ann, bea, acme, pens, .. } = open_office()
+    id = approved(ann, "2027-03-31", [(pens, 24)])
+    order = order_now(acme).int_at("id")
+    replies = tasks.map(["DN-1", "dn-1", " Dn-1\n"], note => deliver(bea, order, note, [(pens, 5)]))
+    expect replies.map(reply => reply.status()).sorted() == [201, 409, 409]
+    expect replies.all(
+      reply => reply.status() == 201 or reply.text_at("code") == "already_recorded"
+    )
+    expect received(id) == 5
   })
 }
 

@@ -44,6 +44,7 @@ type Step =
   | receive(order: Pick, line: Pick, units: Few)
   | receive_item(order: Pick, item: ItemId, units: Few)
   | receive_rest(order: Pick)
+  | retype_note(order: Pick, in_capitals: Bool, margin: Pick)
   | close(order: Pick, reorder: Bool)
   | set_terms(supplier: OneOrTwo, lead_days: Days, minimum_in_tens: Pick)
   | set_item(item: ItemId, case_size: Few, price_level: Few, is_available: Bool)
@@ -106,10 +107,13 @@ fn History.act_on(edit self, by: Int, action: Action, request_id: Int) {
 }
 
 fn History.receive(edit self, order_at: Int, lines: [(Int, Int)]) {
-  reply =
-    deliver(@client(buyer_id), views.id_of(@world.orders[order_at]), "note {@steps_taken}", lines)
+  @receive_as("note {@steps_taken}", order_at, lines)
+}
+
+fn History.receive_as(edit self, reference: Str, order_at: Int, lines: [(Int, Int)]) {
+  reply = deliver(@client(buyer_id), views.id_of(@world.orders[order_at]), reference, lines)
   id = if reply.status() == 201 { reply.int_at("id") } else { 0 }
-  expect reply.status() == @world.deliver(order_at, id, lines)
+  expect reply.status() == @world.deliver(order_at, id, reference, lines)
 }
 
 // Takes a step on the server and in the model, which have to accept or refuse it alike.
@@ -138,6 +142,16 @@ fn History.apply(edit self, step: Step) {
       at = @open_order(order) else return
       rest = @world.orders[at].lines.reversed().map(line => (line.item_id, line.missing().size))
       @receive(at, rest.filter(((_, units)) => units > 0))
+    }
+    :retype_note(order, in_capitals, margin) => {
+      at = @open_order(order) else return
+      note = @world.orders[at].references.last() else return
+      line = @world.orders[at].lines.first_where(line => not line.missing().is_empty())
+        else panic("an open order lacks something")
+      letters = if in_capitals { note.upper_ascii() } else { note.lower_ascii() }
+      @receive_as("{" ".repeat(margin % 3)}{letters}{"\n".repeat(margin % 2)}", at, [
+        (line.item_id, 1),
+      ])
     }
     :close(order, reorder) => {
       at = @open_order(order) else return
@@ -258,7 +272,7 @@ fn busy_step(edit rng: random.Rng) -> Step {
   (item, other_item) = (rng.between(1, 5), rng.between(1, 5))
   (pick, few, days) = (rng.below(16), rng.between(1, 15), rng.below(16))
   (person, either) = (rng.between(2, 5), rng.between(1, 2))
-  match rng.below(32) {
+  match rng.below(34) {
     0..=9 => :request(person, item, other_item, few, days, is_approved: rng.chance(0.6))
     10..=15 => :act(rng.between(1, 6), Action.all[rng.below(3)], pick / 3)
     16..=21 => :receive(pick, line: rng.below(3), units: few)
@@ -268,6 +282,7 @@ fn busy_step(edit rng: random.Rng) -> Step {
     26 => :set_terms(either, days / 2, pick)
     27 => :set_item(item, few, price_level: rng.between(1, 15), is_available: rng.chance(0.8))
     28 => :move(person, role: if rng.chance(0.5) { :staff } else { :manager }, department: either)
+    29..=30 => :retype_note(pick, in_capitals: rng.chance(0.5), margin: few)
     else => :pass_days(either)
   }
 }

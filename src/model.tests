@@ -34,6 +34,7 @@ pub data Order {
   expected_on: Date,
   lines: List<Ordered>,
   status: OrderStatus = :open,
+  references: List<Text> = [],
 }
 
 // One unit that has arrived.
@@ -181,9 +182,22 @@ pub fn Ordered.missing(self) -> [Int?] { @owners[@received..] }
 
 fn Ordered.paid(self) -> Int { @received * @item.case_price / @item.case_size }
 
+pub fn is_same_note(reference: Str, other: Str) -> Bool {
+  margin = ascii_set(" \t\n\r")
+  reference.trim_chars(margin).equals_no_case_ascii(other.trim_chars(margin))
+}
+
 // Each line is an item and a number of units.
-pub fn Model.deliver(edit self, order_at: Int, delivery_id: Int, lines: [(Int, Int)]) -> Int {
+pub fn Model.deliver(
+  edit self,
+  order_at: Int,
+  delivery_id: Int,
+  reference: Str,
+  lines: [(Int, Int)],
+) -> Int {
   var order = copy @orders[order_at], arrived = List<Unit>()
+  if order.references.any(earlier => is_same_note(reference, earlier)) { return 409 }
+  order.references.push(reference)
   for (item_id, units) in lines {
     edit line = order.lines.first_where(line => line.item_id == item_id) else return 400
     if units > line.missing().size { return 409 }
