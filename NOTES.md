@@ -1,8 +1,6 @@
 # Notes
 
 ## Open questions about the spec
-- **When are two delivery references the same?** Only when they're spelled alike. `DN-1`, `dn-1`
-  and `DN-1 ` are three deliveries, and each is charged, up to what was ordered.
 - **May a minimum be made up with an item that's no longer available?** It is, so one pen that was
   asked for earlier can become 100 cases of a discontinued item. A buyer could be asked first.
 - **May someone withdraw a request that's all on order?** No, so it's bought again if its order is
@@ -18,6 +16,8 @@
 5. My department pays once, for what it was handed, and the charges add up to what was delivered.
 6. Other departments can't see or decide my requests, or see my department's charges, and nobody
    approves their own.
+7. My department pays once for a delivery note, whatever capitals it's typed in or spaces are around
+   it.
 
 ## Other rules
 - Days are calendar days in UTC. A need-by date can't be in the past, but may be too soon to meet.
@@ -40,6 +40,8 @@
   managers still see and decide them.
 - A delivery counts units, so a case may come broken. More than was ordered is refused. A delivery
   can't be corrected once it's recorded.
+- A reference is shown as it was typed. Notes that were recorded twice before rule 7 stay as they
+  are, with their charges, and new ones are compared with them.
 - Canceling a request drops what hasn't been ordered, and is refused if that's nothing. What's on
   order still comes and is charged, but isn't reordered if its order is closed.
 - An item that's no longer available can't be asked for, but earlier requests for it are still

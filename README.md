@@ -73,6 +73,13 @@ A list has up to 100 `items`, or `limit`. For more, pass its `next` as `after`. 
 `error`, and often a `code`. A write that's repeated with the same `Idempotency-Key` header is done
 once, except that asking for a token always makes a new one.
 
+## Limits
+
+- On one order, two delivery references are the same if they differ only in the case of A to Z, or in
+  spaces, tabs and line breaks (LF and CR) at either end. The second gets 409 `already_recorded`. Any
+  other difference makes another delivery, which is charged: `DN 1` and `DN-01` aren't `DN-1`, `é`
+  isn't `É`, and a no-break space isn't a space.
+
 ## What's checked
 
 **Proved,** of the functions that decide, for every call that returns:
@@ -110,8 +117,8 @@ right rows, or that a route uses it. So it isn't proved that departments are kep
 - A request starts undecided, and is decided once, by its department's manager or an admin who isn't
   its requester. Only approved requests are ordered for. This goes by account, and an admin can make
   a token for anyone's.
-- A delivery's units and charges add up, its reference is used once on an order (as it's spelled),
-  and a hand-out is never edited.
+- A delivery's units and charges add up, a new one's reference isn't the same as another on its
+  order, and a hand-out is never edited.
 - Every supplier has a time for its next review.
 
 **Only tested:**

@@ -260,5 +260,22 @@ pub Migrations is db.Schema {
       "new.status = 'open' or not exists (select 1 from share where order_id = new.id and awaited > 0)",
     ),
     db_rules.on_update("hand_out_is_final", "hand_out", "false"),
+    // `is_old_repeat` marks a note that was recorded again before this step. The index still has
+    // its first recording. What `lower` changes depends on the locale, so the letters are listed.
+    db.step(
+      "note_is_recorded_once",
+      """
+        alter table delivery add is_old_repeat boolean not null default false;
+        update delivery set is_old_repeat = true where id in (
+          select id from delivery except
+          select min(id) from delivery group by order_id,
+            translate(btrim(reference, E' \\t\\n\\r'),
+              'ABCDEFGHIJKLMNOPQRSTUVWXYZ', 'abcdefghijklmnopqrstuvwxyz'));
+        create unique index note_is_recorded_once on delivery (order_id,
+            translate(btrim(reference, E' \\t\\n\\r'),
+              'ABCDEFGHIJKLMNOPQRSTUVWXYZ', 'abcdefghijklmnopqrstuvwxyz'))
+          where not is_old_repeat
+        """,
+    ),
   ]
 }

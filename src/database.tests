@@ -2,7 +2,10 @@ import keys { KeyChecks }
 import sql
 import server/scenarios
 import server/test_db
-import ./helpers { Office, approved, ask, deliver, open_office, order_now, test_keys, with_server }
+import ./helpers {
+  Office, admin, approved, ask, deliver, open_office, order_now, test_keys, with_server,
+}
+import ./main
 
 with scenarios
 with Keys, KeyChecks = test_keys()
@@ -87,5 +90,48 @@ test "the database refuses to skip an approval, forget a request or rewrite a ch
     expect objection("update purchase_order set status = 'closed'")
       .contains("ended_order_leaves_nobody_waiting")
     expect objection("update hand_out set charge = 7.50 - charge").contains("hand_out_is_final")
+    expect objection("""
+      insert into delivery (order_id, reference, received_by, received_on)
+      values (1, ' a', 1, '2027-03-01')
+      """)
+      == "it already exists"
+  })
+}
+
+// Two orders of pens. The first has one note three times, and the second has it once.
+const repeated_notes: Sql = """
+  with supplied as (insert into supplier (name, lead_days, minimum_order) values ('Acme', 5, 0)),
+    reviewed as (insert into review values (1, now())),
+    stocked as (
+      insert into item (supplier_id, name, case_size, case_price, is_available)
+      values (1, 'Pens', 12, 30, true)),
+    placed as (
+      insert into purchase_order (supplier_id, placed_on, expected_on)
+      select 1, '2027-02-20', '2027-02-25' from generate_series(1, 2)),
+    ordered as (
+      insert into order_line (order_id, item_id, cases, case_size, case_price, surplus, received)
+      values (1, 1, 1, 12, 30, 12, 3), (2, 1, 1, 12, 30, 12, 1)),
+    noted as (
+      insert into delivery (order_id, reference, received_by, received_on)
+      select order_id, reference, 1, '2027-02-25'
+      from (values (1, 'DN-1'), (1, 'dn-1'), (1, ' DN-1 '), (2, 'dn-1 ')) note (order_id, reference)
+      returning id, order_id)
+  insert into delivery_line select id, order_id, 1, 1, 1, 2.50 from noted
+  """
+
+test "notes that an older build recorded twice all stay, and can't be recorded again" {
+  older = Migrations.steps[..27]  // These come before note_is_recorded_once.
+  test_db.run(main.main, older, inserts: [repeated_notes], () => {
+    for order in 1..=2 {
+      for reference in ["DN-1", "dn-1", " DN-1 ", "Dn-1\t"] {
+        expect deliver(admin(), order, reference, [(1, 1)]).text_at("code") == "already_recorded"
+      }
+    }
+
+    expect admin().get("/charges").json_at("surplus") == "10.00"
+    expect deliver(admin(), 1, "DN-2", [(1, 1)]).status() == 201
+    listed = admin().get("/orders/1/deliveries")
+    expect [0, 1, 2, 3].map(i => listed.text_at("items.{i}.reference"))
+      == ["DN-1", "dn-1", " DN-1 ", "DN-2"]
   })
 }

@@ -27,7 +27,7 @@ data NewLine { item_id: Int, units: Units }
 type NewLines = List<NewLine> where 1 <= it.size <= 1000
 
 // The reference is the supplier's own, from the delivery note. It stops two people from recording
-// the same delivery.
+// the same delivery, and the index note_is_recorded_once says which spellings are the same.
 data NewDelivery is Json { reference: Name, lines: NewLines }
 
 data Awaited is Row { item_id: Int, demand: Demand }
@@ -40,7 +40,7 @@ fn receive(buyer: Buyer, edit tx: Tx, order_id: Int, new: NewDelivery) -> Saved 
   id = tx.execute_one<Int>("""
     insert into delivery (order_id, reference, received_by, received_on)
     values ({order_id}, {new.reference}, {buyer.person.id}, {time.date(Clock.now())})
-    on conflict (order_id, reference) do nothing returning id
+    on conflict do nothing returning id
     """)
     else fail error.conflict("That delivery has been recorded.", code: "already_recorded")
 
