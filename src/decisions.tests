@@ -1,7 +1,10 @@
 import keys { KeyChecks }
 import tasks
 import server/scenarios
-import ./helpers { Office, act, add_person, admin, ask, open_office, test_keys, with_server }
+import ./helpers {
+  Office, act, add_person, admin, approved, ask, close_order, deliver, open_office, order_now,
+  progress, received, set_minimum, test_keys, with_server,
+}
 
 with scenarios
 with Keys, KeyChecks = test_keys()
@@ -14,9 +17,9 @@ test "a request is decided once, by its own department's manager" {
       expect [ann, bea, max].map(person => act(person, action, id).status()) == [403, 403, 404]
     }
 
-    approved = act(meg, "approve", id)
-    expect approved.text_at("status") == "approved" and approved.int_at("lines.0.unordered") == 3
-    expect approved.int_at("decided_by") == meg.get("/me").int_at("id")
+    decided = act(meg, "approve", id)
+    expect decided.text_at("status") == "approved" and decided.int_at("lines.0.unordered") == 3
+    expect decided.int_at("decided_by") == meg.get("/me").int_at("id")
     expect act(meg, "approve", id).status() == 409 and act(meg, "reject", id).status() == 409
   })
 }
@@ -55,6 +58,42 @@ test "rejecting or canceling drops the units for good" {
     }
 
     expect ann.get("/requests/{ids[1]}").text_at("status") == "rejected"
+  })
+}
+
+test "a request that's all on order can be canceled, and then isn't bought again" {
+  with_server(() => {
+    Office { ann, bea, acme, pens, .. } = open_office()
+    set_minimum(acme, 0)
+    id = approved(ann, "2027-03-31", [(pens, 7)])
+    order = order_now(acme).int_at("id")
+
+    canceled = act(ann, "cancel", id)
+    expect canceled.status() == 200 and canceled.text_at("status") == "canceled"
+    expect progress(id) == [0, 7, 0] and ann.get("/waiting").int_at("items.0.units") == 7
+    again = act(ann, "cancel", id)
+    expect again.status() == 409 and again.text_at("code") == "nothing_to_cancel"
+    expect again.text_at("error") == "It has already been canceled."
+
+    expect deliver(bea, order, "A", [(pens, 4)]).status() == 201
+    expect ann.get("/hand-outs").json_at("items.0.charge") == "10.00"
+    expect close_order(bea, order, reorder: true).status() == 200
+    expect received(id) == 4 and progress(id) == [0, 0, 3]
+    expect bea.get("/waiting").int_at("items.size") == 0 and order_now(acme).status() == 409
+  })
+}
+
+test "a request that has all come can't be canceled" {
+  with_server(() => {
+    Office { ann, bea, acme, pens, .. } = open_office()
+    set_minimum(acme, 0)
+    id = approved(ann, "2027-03-31", [(pens, 7)])
+    expect deliver(bea, order_now(acme).int_at("id"), "A", [(pens, 7)]).status() == 201
+
+    refused = act(ann, "cancel", id)
+    expect refused.status() == 409 and refused.text_at("code") == "nothing_to_cancel"
+    expect refused.text_at("error") == "None of it is waiting to be ordered or is on order."
+    expect ann.get("/requests/{id}").text_at("status") == "approved"
   })
 }
 
