@@ -1,4 +1,5 @@
 import keys { KeyChecks }
+import tasks
 import server/scenarios
 import ./helpers {
   Office, act, add_item, add_supplier, approved, close_order, deliver, open_office, order_now,
@@ -44,5 +45,23 @@ test "what's overdue is reordered at once, unless its request was canceled" {
     expect close_order(bea, 1, reorder: true).status() == 200
     expect progress(canceled) == [0, 0, 8] and progress(urgent) == [0, 2, 0]
     expect bea.get("/orders/2").int_at("lines.0.assigned") == 2
+  })
+}
+
+test "when a cancel races a closing, what's missing is reordered before it or not at all" {
+  with_server(() => {
+    Office { ann, bea, pens, .. } = open_office()
+    id = approved(ann, "2027-03-04", [(pens, 7)])
+    cancel_at = each(0..2)
+    replies = tasks.map_index(2, i => {
+      if i == cancel_at { act(ann, "cancel", id) } else { close_order(bea, 1, reorder: true) }
+    })
+
+    expect replies.all(reply => reply.status() == 200)
+    is_reordered = bea.get("/orders").int_at("items.size") == 2
+    expect progress(id) == if is_reordered { [0, 7, 0] } else { [0, 0, 7] }
+    if is_reordered {
+      expect close_order(bea, 2, reorder: true).status() == 200 and progress(id) == [0, 0, 7]
+    }
   })
 }

@@ -51,8 +51,14 @@ type Step =
   | move(person: Movable, role: Role, department: OneOrTwo)
   | pass_days(Few)
 
-// `clients` has one for each of the model's people.
-type History { world: Model, clients: List<TestClient>, steps_taken: Int = 0 }
+// `clients` has one for each of the model's people. `unwanted` has each request that someone who
+// can see it has tried to cancel, whatever they were told, with its shares of orders at that time.
+type History {
+  world: Model,
+  clients: List<TestClient>,
+  steps_taken: Int = 0,
+  unwanted: Map<Int, Int> = Map(),
+}
 
 fn History.new() -> History {
   Office { ann, meg, bob, max, bea, acme, .. } = open_office()
@@ -103,7 +109,24 @@ fn History.open_order(self, pick: Pick) -> Int? {
 }
 
 fn History.act_on(edit self, by: Int, action: Action, request_id: Int) {
-  expect act(@client(by), action.name, request_id).status() == @world.act(by, action, request_id)
+  status = act(@client(by), action.name, request_id).status()
+  expect status == @world.act(by, action, request_id)
+  if action == :cancel and status != 404 {
+    @unwanted[request_id] = read_shares().count(owner => owner == request_id)
+  }
+}
+
+// Returns the request that each share of an order is for.
+fn read_shares() -> List<Int> {
+  test_db.rows("select request_id from share").filter_map(row => (try row[0]).to_int())
+}
+
+// Once I've canceled a request, nothing more is ever ordered for it.
+fn History.check_unwanted(self) {
+  shares = read_shares()
+  for request_id, earlier in @unwanted {
+    expect shares.count(owner => owner == request_id) == earlier
+  }
 }
 
 fn History.receive(edit self, order_at: Int, lines: [(Int, Int)]) {
@@ -198,6 +221,7 @@ fn History.take_step(edit self, step: Step) {
   @steps_taken += 1
 
   check_rules()
+  @check_unwanted()
   views.match_orders(edit @world, @clients[buyer_id - 1])
   @viewer(@steps_taken % @clients.size + 1, page_size: 100).check_lists()
 }
@@ -264,6 +288,25 @@ type Steps = List<Step> where it.size <= 16
 
 test "the rules hold through any history" (steps: Steps) {
   set_time_limit(10m)
+  run_history(steps)
+}
+
+test "a cancel at any point in a request's life stops all later orders for it" {
+  set_time_limit(10m)
+  var steps: List<Step> = [
+    :request(by: 2, item: 3, other_item: 4, units: 7, days_ahead: 15, is_approved: false),
+    :act(by: 3, action: :approve, request: 0),
+    :order_early(supplier: 1),
+    :order_early(supplier: 2),
+    :receive(order: 0, line: 0, units: 1),
+    :close(order: 0, reorder: true),
+    :pass_days(14),
+    :receive_rest(order: 0),
+    :close(order: 0, reorder: true),
+    :receive_rest(order: 0),
+  ]
+
+  steps.insert(each(1..=10), :act(by: 2, action: :cancel, request: 0))
   run_history(steps)
 }
 

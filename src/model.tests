@@ -88,9 +88,14 @@ pub fn Model.submit(edit self, requester_id: Int, need_by: Date, lines: [(Int, I
 pub fn Model.act(edit self, person_id: Int, action: Action, request_id: Int) -> Int {
   if not @can_see(person_id, @requests[request_id - 1]) { return 404 }
   role = @people[person_id - 1].role
+  is_on_order = @orders.any(order => {
+    order.status == :open and order.lines.any(line => line.missing().has(some(request_id)))
+  })
+
   edit request = @requests[request_id - 1]
   if action == :cancel {
-    if request.lines.all(line => line.unordered == 0) { return 409 }
+    if request.status == :canceled { return 409 }
+    if not is_on_order and request.lines.all(line => line.unordered == 0) { return 409 }
   } else {
     if person_id == request.requester_id or role is :staff | :buyer { return 403 }
     if request.status != :submitted { return 409 }
