@@ -3,8 +3,6 @@
 ## Open questions about the spec
 - **May a minimum be made up with an item that's no longer available?** It is, so one pen that was
   asked for earlier can become 100 cases of a discontinued item. A buyer could be asked first.
-- **May someone withdraw a request that's all on order?** No, so it's bought again if its order is
-  closed to reorder. A cancel could be accepted then, just to stop that.
 
 ## What must always hold
 1. Every order is for whole cases and meets the supplier's minimum, and each of its units is either
@@ -18,6 +16,7 @@
    approves their own.
 7. My department pays once for a delivery note, whatever capitals it's typed in or spaces are around
    it.
+8. Once I've canceled a request, nothing more is ever ordered for it.
 
 ## Other rules
 - Days are calendar days in UTC. A need-by date can't be in the past, but may be too soon to meet.
@@ -42,8 +41,9 @@
   can't be corrected once it's recorded.
 - A reference is shown as it was typed. Notes that were recorded twice before rule 7 stay as they
   are, with their charges, and new ones are compared with them.
-- Canceling a request drops what hasn't been ordered, and is refused if that's nothing. What's on
-  order still comes and is charged, but isn't reordered if its order is closed.
+- A request can be canceled once, while any of it is unordered or on order. That drops what's
+  unordered. What's on order stays on the waiting list, is handed out in its turn and is charged, and
+  is dropped if its order is closed.
 - An item that's no longer available can't be asked for, but earlier requests for it are still
   ordered unless they're canceled.
 - The waiting list has approved requests' missing units, and not requests that await a decision.

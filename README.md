@@ -115,8 +115,8 @@ right rows, or that a route uses it. So it isn't proved that departments are kep
   lines keep their cases and prices, and it can't be ended with somebody still waiting on it.
 - A request's units are all unordered, on order, received or dropped, and its lines aren't deleted.
 - A request starts undecided, and is decided once, by its department's manager or an admin who isn't
-  its requester. Only approved requests are ordered for. This goes by account, and an admin can make
-  a token for anyone's.
+  its requester. This goes by account, and an admin can make a token for anyone's.
+- Only approved requests are ordered for, and a canceled one stays canceled.
 - A delivery's units and charges add up, a new one's reference isn't the same as another on its
   order, and a hand-out is never edited.
 - Every supplier has a time for its next review.
@@ -129,6 +129,7 @@ right rows, or that a route uses it. So it isn't proved that departments are kep
 - That no reply, refusal, total or page gives staff or a manager another department's requests or
   charges. privacy.tests compares what they're sent in worlds that differ in what the other
   department did. NOTES.md says what they can still infer. How long a reply takes isn't tested.
+- When a cancel is accepted. Each history checks that nothing is ordered after one was tried.
 - Who may call each route, even if they lose their role or token during the call.
 - Races, retries and crashes.
 - That an order takes work in proportion to its lines. test/order_work.py counts the rows that

@@ -37,8 +37,7 @@ test "what's overdue is reordered at once, unless its request was canceled" {
     canceled = approved(ann, "2027-03-25", [(pens, 8), (nails, 1)])
     urgent = approved(bob, "2027-03-04", [(pens, 2)])
 
-    // Only the nails can still be stopped.
-    expect act(bob, "cancel", urgent).text_at("code") == "nothing_to_cancel"
+    // Only the nails are dropped at once.
     expect act(ann, "cancel", canceled).int_at("lines.1.dropped") == 1
     expect progress(canceled) == [0, 8, 0]
 
@@ -52,9 +51,11 @@ test "when a cancel races a closing, what's missing is reordered before it or no
   with_server(() => {
     Office { ann, bea, pens, .. } = open_office()
     id = approved(ann, "2027-03-04", [(pens, 7)])
-    cancel_at = each(0..2)
+    head_start = each(0ms, 1ms, 2ms, 5ms, 20ms, 1s)
     replies = tasks.map_index(2, i => {
-      if i == cancel_at { act(ann, "cancel", id) } else { close_order(bea, 1, reorder: true) }
+      if i == 0 { return close_order(bea, 1, reorder: true) }
+      scenarios.wait(head_start)
+      act(ann, "cancel", id)
     })
 
     expect replies.all(reply => reply.status() == 200)

@@ -1,4 +1,4 @@
-// A request is approved or rejected once, and can be canceled while some of it is still unordered.
+// A request is approved or rejected once, and can be canceled while some of it is still to come.
 import error
 import sql { Row }
 import time { Date }
@@ -26,7 +26,7 @@ fn approve(person: Person, edit tx: Tx, id: Int) -> Saved {
 
 fn reject(person: Person, edit tx: Tx, id: Int) -> Saved {
   _ = decide(person, edit tx, id, :rejected)
-  _ = drop_unordered(edit tx, id)
+  drop_unordered(edit tx, id)
   saved(id)
 }
 
@@ -58,18 +58,27 @@ fn save_decision(person: Person, edit tx: Tx, case: Case, status: Status) {
 }
 
 // Whoever can see a request can cancel it, so that one whose requester has left isn't bought.
+// What's on order still comes, but is dropped if its order is closed.
 fn cancel(person: Person, edit tx: Tx, id: Int) -> Saved {
-  tx.must_change("update {access.visible_requests(person)} set status = 'canceled' where id = {id}")
-  if drop_unordered(edit tx, id) == 0 {
-    fail error.conflict("None of it is waiting to be ordered.", code: "nothing_to_cancel")
+  request = error.found(requests.find(person, edit tx, id))
+  if request.heading.value.status == :canceled {
+    fail error.conflict("It has already been canceled.", code: "nothing_to_cancel")
   }
 
+  if request.lines.all(line => line.unordered == 0 and line.on_order == 0) {
+    fail error.conflict(
+      "None of it is waiting to be ordered or is on order.",
+      code: "nothing_to_cancel",
+    )
+  }
+
+  tx.must_change("update {access.visible_requests(person)} set status = 'canceled' where id = {id}")
+  drop_unordered(edit tx, id)
   saved(id)
 }
 
-// Returns how many of the request's lines had anything to drop.
-fn drop_unordered(edit tx: Tx, request_id: Int) -> Int {
-  tx.execute_and_count("""
+fn drop_unordered(edit tx: Tx, request_id: Int) {
+  tx.execute("""
     update request_line set dropped = dropped + unordered, unordered = 0
     where request_id = {request_id} and unordered > 0
     """)

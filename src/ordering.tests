@@ -54,9 +54,10 @@ test "when two orders and a cancel race, the units are ordered once or not at al
       reply.status()
     })
 
-    is_canceled = statuses[0] == 200
-    expect statuses.count(status => status == 409) == 2
-    expect progress(id) == if is_canceled { [0, 0, 3] } else { [0, 3, 0] }
-    expect bea.get("/orders").int_at("items.size") == if is_canceled { 0 } else { 1 }
+    is_ordered = statuses.has(201)
+    expect statuses[0] == 200 and ann.get("/requests/{id}").text_at("status") == "canceled"
+    expect statuses.count(status => status == 409) == if is_ordered { 1 } else { 2 }
+    expect progress(id) == if is_ordered { [0, 3, 0] } else { [0, 0, 3] }
+    expect bea.get("/orders").int_at("items.size") == if is_ordered { 1 } else { 0 }
   })
 }
