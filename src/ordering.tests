@@ -1,9 +1,9 @@
 import keys { KeyChecks }
 import tasks
-import server/scenarios
+import server/scenarios { Reply, TestClient }
 import ./helpers {
-  Office, act, add_item, add_supplier, approved, ask, open_office, order_now, progress, test_keys,
-  with_server,
+  Office, act, add_item, add_supplier, admin, approved, ask, deliver, open_office, order_now,
+  progress, test_keys, with_server,
 }
 
 with scenarios
@@ -59,5 +59,91 @@ test "when two orders and a cancel race, the units are ordered once or not at al
     expect statuses.count(status => status == 409) == if is_ordered { 1 } else { 2 }
     expect progress(id) == if is_ordered { [0, 3, 0] } else { [0, 0, 3] }
     expect bea.get("/orders").int_at("items.size") == if is_ordered { 1 } else { 0 }
+  })
+}
+
+// ## Making up a minimum with what's available
+
+data Shop { ann: TestClient, meg: TestClient, id: Int, pens: Int, paper: Int, ink: Int }
+
+fn open_shop() -> Shop {
+  Office { ann, meg, .. } = open_office()
+  id = add_supplier("Shop", 5, 100)
+  pens = add_item(id, "Pens", 12, 1)
+  paper = add_item(id, "Paper", 5, 30)
+  Shop { ann, meg, id, pens, paper, ink: add_item(id, "Ink", 1, 11) }
+}
+
+fn discontinue(item_id: Int) {
+  expect admin().patch("/items/{item_id}", `{"is_available":false}`).status() == 200
+}
+
+// Returns each line's item, cases, assigned units and surplus.
+fn lines_of(order: Reply) -> List<(Text, Int, Int, Int)> {
+  List.filled_by(
+    order.int_at("lines.size"),
+    at => (
+      order.text_at("lines.{at}.item"),
+      order.int_at("lines.{at}.cases"),
+      order.int_at("lines.{at}.assigned"),
+      order.int_at("lines.{at}.surplus"),
+    ),
+  )
+}
+
+test "a minimum is made up with an available item of the order, though others cost less" {
+  with_server(() => {
+    Shop { ann, id, pens, paper, .. } = open_shop()
+    _ = approved(ann, "2027-03-31", [(pens, 2), (paper, 5)])
+    discontinue(pens)
+    order = order_now(id)
+    expect lines_of(order) == [("Pens", 1, 2, 10), ("Paper", 4, 5, 15)]
+    expect order.json_at("total") == "121.00"
+  })
+}
+
+test "if none of the order's items is available, another gets a line that's all surplus" {
+  with_server(() => {
+    Shop { ann, meg, id, pens, ink, .. } = open_shop()
+    _ = approved(ann, "2027-03-31", [(pens, 2)])
+    discontinue(pens)
+    order = order_now(id)
+    expect lines_of(order) == [("Pens", 1, 2, 10), ("Ink", 9, 0, 9)]
+    expect order.json_at("total") == "100.00"
+
+    cases = admin().get("/orders/1/items/{ink}/cases")
+    expect cases.int_at("items.size") == 9
+    for at in 0..9 {
+      expect cases.json_at("items.{at}.contents") == "[]"
+        and cases.int_at("items.{at}.surplus") == 1
+    }
+
+    expect deliver(admin(), 1, "A", [(pens, 12), (ink, 9)]).status() == 201
+    expect admin().get("/orders/1").text_at("status") == "delivered"
+    expect meg.get("/charges").json_at("departments.0.total") == "0.16"
+    expect admin().get("/charges").json_at("surplus") == "99.84"
+  })
+}
+
+test "if nothing of the supplier's is available, the order's own items make it up" {
+  with_server(() => {
+    Shop { ann, id, pens, paper, ink, .. } = open_shop()
+    _ = approved(ann, "2027-03-31", [(pens, 2)])
+    for item in [pens, paper, ink] { discontinue(item) }
+    expect lines_of(order_now(id)) == [("Pens", 100, 2, 1198)]
+  })
+}
+
+test "an urgent approval goes by what's available then, and a tie goes to the older item" {
+  with_server(() => {
+    Shop { ann, meg, pens, paper, .. } = open_shop()
+    request = ask(ann, "2027-03-06", [(pens, 2)]).int_at("id")
+    discontinue(pens)
+    expect admin().patch("/items/{paper}", `{"case_price":33}`).status() == 200
+    expect act(meg, "approve", request).status() == 200
+
+    order = admin().get("/orders/1")
+    expect lines_of(order) == [("Pens", 1, 2, 10), ("Paper", 3, 0, 15)]
+    expect order.json_at("total") == "100.00"
   })
 }
