@@ -277,5 +277,15 @@ pub Migrations is db.Schema {
           where not is_old_repeat
         """,
     ),
+    db_rules.on_insert(
+      "extra_cases_are_available",
+      "order_line",
+      """
+        new.surplus < new.case_size
+          or exists (select 1 from item where id = new.item_id and is_available)
+          or not exists (select 1 from item where is_available
+            and supplier_id = (select supplier_id from purchase_order where id = new.order_id))
+        """,
+    ),
   ]
 }

@@ -50,6 +50,13 @@ test "the database refuses a write that breaks a rule" {
       .contains("order_meets_minimum")
 
     expect objection("""
+      with retired as (update item set is_available = false where id = 2)
+      insert into order_line (order_id, item_id, cases, case_size, case_price, surplus)
+      values (1, 2, 1, 10, 50, 10)
+      """)
+      .contains("extra_cases_are_available")
+
+    expect objection("""
       with line as (update order_line set surplus = surplus - 1),
         asked as (update request_line set unordered = 0 where request_id = 2)
       insert into share (order_id, item_id, request_id, first_unit, units, awaited)

@@ -310,6 +310,39 @@ test "a cancel at any point in a request's life stops all later orders for it" {
   run_history(steps)
 }
 
+// Items 3 and 2 are asked for, and 1 isn't. Any of them is then discontinued, and each costs as
+// much to add as the others. The order is placed in each of the ways that there are.
+test "a minimum is made up by what's available, however the order comes to be placed" {
+  set_time_limit(10m)
+  var steps: List<Step> = [
+    :set_terms(supplier: 1, lead_days: 5, minimum_in_tens: 15),
+    :request(by: 2, item: 3, other_item: none, units: 2, days_ahead: 8, is_approved: true),
+    :request(by: 4, item: 2, other_item: none, units: 2, days_ahead: 15, is_approved: true),
+    :request(by: 2, item: 3, other_item: none, units: 1, days_ahead: 2, is_approved: false),
+  ]
+
+  for item in 1..=3 {
+    steps.push(:set_item(item, case_size: 4, price_level: 3, is_available: each(true, false)))
+  }
+
+  ways: List<Step> = [
+    :order_early(supplier: 1),
+    :pass_days(3),
+    :act(by: 3, action: :approve, request: 0),
+    :set_terms(supplier: 1, lead_days: 9, minimum_in_tens: 15),
+  ]
+
+  steps.append([
+    ways[each(0..4)],
+    :receive(order: 0, line: 2, units: 1),
+    :pass_days(3),
+    :close(order: 0, reorder: true),
+    :receive_rest(order: 0),
+  ])
+
+  run_history(steps)
+}
+
 // Favors requests and short deliveries, so that pools fill up, dates tie and orders overlap.
 fn busy_step(edit rng: random.Rng) -> Step {
   (item, other_item) = (rng.between(1, 5), rng.between(1, 5))

@@ -152,6 +152,28 @@ fn made_up_with(take lines: List<Ordered>, at: Int, minimum: Int) -> List<Ordere
   lines
 }
 
+// Returns each way that an order may be made up. Of two that cost the same, the first is preferred.
+fn Model.ways_to_make_up(self, supplier_id: Int, lines: List<Ordered>) -> List<List<Ordered>> {
+  minimum = @suppliers[supplier_id - 1].minimum
+  if cost(lines) >= minimum { return [lines] }
+
+  var ways = List<List<Ordered>>()
+  for at, line in lines {
+    if line.item.is_available { ways.push(made_up_with(lines, at, minimum)) }
+  }
+
+  if not ways.is_empty() { return ways }
+  for at, item in @items {
+    if item.supplier_id == supplier_id and item.is_available {
+      added = Ordered { item_id: at + 1, item, owners: [] }
+      ways.push(made_up_with(lines + [added], lines.size, minimum))
+    }
+  }
+
+  if not ways.is_empty() { return ways }
+  List.filled_by(lines.size, at => made_up_with(lines, at, minimum))
+}
+
 pub fn Model.order(edit self, supplier_id: Int, is_early: Bool) -> Int {
   Supplier { lead_days, minimum } = @suppliers[supplier_id - 1]
   expected_on = days_after(@today, lead_days)
@@ -170,7 +192,7 @@ pub fn Model.order(edit self, supplier_id: Int, is_early: Bool) -> Int {
     if cost(lines) < minimum { lines.push(@take_from_pool(id)) }
   }
 
-  choices = List.filled_by(lines.size, at => made_up_with(lines, at, minimum))
+  choices = @ways_to_make_up(supplier_id, lines)
   cheapest = choices.sorted_by(choice => cost(choice))[0].sorted_by(line => line.item_id)
   @orders.push(Order { supplier_id, placed_on: @today, expected_on, lines: cheapest })
   201
