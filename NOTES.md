@@ -1,8 +1,7 @@
 # Notes
 
 ## Open questions about the spec
-- **May a minimum be made up with an item that's no longer available?** It is, so one pen that was
-  asked for earlier can become 100 cases of a discontinued item. A buyer could be asked first.
+None.
 
 ## What must always hold
 1. Every order is for whole cases and meets the supplier's minimum, and each of its units is either
@@ -17,6 +16,7 @@
 7. My department pays once for a delivery note, whatever capitals it's typed in or spaces are around
    it.
 8. Once I've canceled a request, nothing more is ever ordered for it.
+9. No order has an extra case of a discontinued item while its supplier has an available one.
 
 ## Other rules
 - Days are calendar days in UTC. A need-by date can't be in the past, but may be too soon to meet.
@@ -24,8 +24,13 @@
 - What's approved on or after its last safe day is ordered at once, so each such approval can cause
   an order of the supplier's minimum. So can a longer lead time, or closing an order to reorder.
 - A supplier's other items keep waiting, unless the order is under the minimum. They then join it,
-  soonest needed first. If it's still under, it gets surplus cases of whichever of its items costs
-  least to add. Of two items that are needed as soon, the one that was in the catalog first joins.
+  soonest needed first. Of two items that are needed as soon, the one that was in the catalog first
+  joins.
+- If it's still under, it gets extra cases of whichever of its available items costs least to add. A
+  tie goes to the one that joined first, and items that join together do so in the catalog's order.
+- If none of its items is available, the extra cases are of whichever of the supplier's available
+  items costs least to add, or the first in the catalog of those that tie. That item gets a line of
+  its own, all surplus. What's available is judged when the order is placed.
 - Nobody is asked before a minimum is made up, so a small request can cause an order of all of it.
 - Surplus is charged to no department, and is reported by itself. It isn't offered to later requests.
 - The service sends nothing to suppliers. A buyer reads the open orders each day and passes them on,

@@ -79,6 +79,8 @@ once, except that asking for a token always makes a new one.
   spaces, tabs and line breaks (LF and CR) at either end. The second gets 409 `already_recorded`. Any
   other difference makes another delivery, which is charged: `DN 1` and `DN-01` aren't `DN-1`, `é`
   isn't `É`, and a no-break space isn't a space.
+- If a supplier has no available item at all, an order's minimum is made up with whichever of the
+  order's discontinued items costs least to add. So two pens can still become 100 cases.
 
 ## What's checked
 
@@ -88,7 +90,10 @@ once, except that asking for a token always makes a new one.
   needed first.
 - A planned order has enough whole cases for its requests, and meets the minimum. It has a case that
   nobody needs only if no item was left waiting, and it would be under the minimum without that
-  case. Those cases are all of whichever of its items costs least to add.
+  case.
+- Those extra cases are all of one item, whichever costs least to add: of the order's available
+  items, or else of the other available items that the plan was given, or else of the order's own.
+  So none is of a discontinued item if it was given an available one. Ties are only tested.
 - Each request's units get a place in the cases, by need-by date and then by request number, with no
   gaps or overlaps, and the rest is surplus. A case's contents and surplus fill it exactly, and a
   request's units add up over the cases.
@@ -113,6 +118,7 @@ right rows, or that a route uses it. So it isn't proved that departments are kep
 **Checked by the database at every commit:**
 - An order's cases equal its assigned units plus its surplus, and a new order meets the minimum. Its
   lines keep their cases and prices, and it can't be ended with somebody still waiting on it.
+- A new order has no extra case of a discontinued item while its supplier has an available one.
 - A request's units are all unordered, on order, received or dropped, and its lines aren't deleted.
 - A request starts undecided, and is decided once, by its department's manager or an admin who isn't
   its requester. This goes by account, and an admin can make a token for anyone's.
@@ -125,7 +131,8 @@ right rows, or that a route uses it. So it isn't proved that departments are kep
 - Reading and saving the right rows, reviewing the pools in time, and what each person is shown.
   history.tests runs generated histories on the server and on a plain model, and compares their
   refusals, requests, orders, cases, hand-outs, charges and waiting lists. The histories have two
-  suppliers, changes of price, case size, minimum and lead time, and people who move.
+  suppliers, changes of price, case size, availability, minimum and lead time, retyped delivery
+  notes, and people who move.
 - That no reply, refusal, total or page gives staff or a manager another department's requests or
   charges. privacy.tests compares what they're sent in worlds that differ in what the other
   department did. NOTES.md says what they can still infer. How long a reply takes isn't tested.

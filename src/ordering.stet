@@ -28,13 +28,21 @@ pub fn find_terms(edit tx: Tx, supplier_id: Int) -> Terms? {
   tx.one<Terms>("select lead_days, minimum_order from supplier where id = {supplier_id}")
 }
 
-data Pooled is Row { item_id: Int, case_size: CaseSize, case_price: CasePrice, demand: Demand }
+data Item is Row { item_id: Int, case_size: CaseSize, case_price: CasePrice, is_available: Bool }
+data Pooled is Row { item: Item, demand: Demand }
 
+fn Item.pool(self, take demands: List<Demand>) -> Pool {
+  Item { item_id, case_size, case_price, is_available } = self
+  Pool { item_id, case_size, case_price, is_available, demands }
+}
+
+// Returns each item that's wanted. If they're all discontinued, the supplier's available items come
+// after them, since only then can a plan use one that nobody wants.
 fn read_pools(edit tx: Tx, supplier_id: Int) -> List<Pool> {
   // The `limit` makes Postgres look up each line's request. It might otherwise try every item with
   // every request that was ever approved.
   rows = tx.all<Pooled>("""
-    select line.item_id, item.case_size, item.case_price,
+    select line.item_id, item.case_size, item.case_price, item.is_available,
       line.request_id, request.need_by, line.unordered as units
     from item
       join request_line line on line.item_id = item.id
@@ -44,12 +52,16 @@ fn read_pools(edit tx: Tx, supplier_id: Int) -> List<Pool> {
     order by line.item_id
     """)
 
-  rows.chunks_by(each => each.item_id).map(same => Pool {
-    item_id: same[0].item_id,
-    case_size: same[0].case_size,
-    case_price: same[0].case_price,
-    demands: same.map(each => each.demand),
-  })
+  wanted = rows
+    .chunks_by(each => each.item.item_id)
+    .map(same => same[0].item.pool(same.map(each => each.demand)))
+  if wanted.is_empty() or wanted.any(pool => pool.is_available) { return wanted }
+
+  available = tx.all<Item>("""
+    select id as item_id, case_size, case_price, is_available from item
+    where supplier_id = {supplier_id} and is_available
+    """)
+  wanted + available.map(item => item.pool([]))
 }
 
 // An order keeps its own case sizes and prices, since the catalog's may change.

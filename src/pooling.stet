@@ -7,9 +7,14 @@ import ./amounts { CasePrice, CaseSize, LeadDays, MinimumOrder, Money, Quantity 
 pub data Demand { request_id: Int, need_by: Date, units: Quantity }
 pub Demand is Row
 
-// All of the demand for one item.
-pub data Pool { item_id: Int, case_size: CaseSize, case_price: CasePrice, demands: List<Demand> }
-  where demands.size > 0
+// All of the demand for one item. An item that has none is only ordered to make up a minimum.
+pub data Pool {
+  item_id: Int,
+  case_size: CaseSize,
+  case_price: CasePrice,
+  is_available: Bool,
+  demands: List<Demand>,
+}
 
 pub data Terms { lead_days: LeadDays, minimum_order: MinimumOrder }
 pub Terms is Row
@@ -53,13 +58,43 @@ spec fn due_cents(pools: [Pool], terms: Terms, today: Date) -> Int {
   pools.filter(pool => cannot_wait(pool, terms, today)).sum(pool => needed_cents(pool))
 }
 
-// Spare cases are all of one item, and no other of the order's would meet the minimum for less.
-spec fn is_made_up_cheaply(lines: [Line], minimum: MinimumOrder) -> Bool {
-  lines.count(line => has_spare_case(line)) <= 1 and every line in lines {
-    every spare: Size {
-      other_cents = lines.sum(each => needed_cents(each.pool)) + spare * line.pool.case_price.units
-      other_cents < minimum.units or cents(lines) <= other_cents
+// Spare cases are of an available item that's wanted, or else of any that's available, or else of
+// one that's wanted.
+spec fn may_make_up(pool: Pool, pools: [Pool]) -> Bool {
+  if any each in pools { each.is_available and each.demands.size > 0 } {
+    pool.is_available and pool.demands.size > 0
+  } else if any each in pools { each.is_available } {
+    pool.is_available
+  } else {
+    pool.demands.size > 0
+  }
+}
+
+// Spare cases are all of one such item, and no other would meet the minimum for less.
+spec fn is_made_up_cheaply(lines: [Line], pools: [Pool], minimum: MinimumOrder) -> Bool {
+  lines.count(line => has_spare_case(line)) <= 1
+    and every line in lines {
+      if has_spare_case(line) { may_make_up(line.pool, pools) }
     }
+    and every pool in pools {
+      if may_make_up(pool, pools) { costs_no_more(lines, pool, minimum) }
+    }
+}
+
+// No number of this item's cases would meet the minimum for less than these lines do.
+spec fn costs_no_more(lines: [Line], pool: Pool, minimum: MinimumOrder) -> Bool {
+  every spare: Size {
+    other_cents = lines.sum(each => needed_cents(each.pool)) + spare * pool.case_price.units
+    other_cents < minimum.units or cents(lines) <= other_cents
+  }
+}
+
+// Nobody pays for an extra case of a discontinued item while there's an available one.
+spec fn has_no_discontinued_extra(lines: [Line], pools: [Pool]) -> Bool {
+  every line in lines {
+    line.pool.is_available
+      or not has_spare_case(line)
+      or every pool in pools { not pool.is_available }
   }
 }
 
@@ -81,6 +116,8 @@ pub fn last_safe_day(need_by: Date, lead_days: LeadDays) -> Int {
 
 pub fn Pool.units(self) -> Int { @demands.sum(demand => demand.units) }
 
+fn Pool.is_wanted(self) -> Bool { not @demands.is_empty() }
+
 fn Pool.cases(self) -> Int { @units().ceil_div(@case_size) }
 
 fn Pool.cost(self) -> Money {
@@ -94,10 +131,11 @@ fn Pool.is_due(self, lead_days: LeadDays, today: Date) -> Bool {
 }
 
 fn Pool.first_need(self) -> Date {
+  proved require @demands.size > 0
   claim any demand in @demands { demand.need_by == result }
   claim every demand in @demands { result.day_number() <= demand.need_by.day_number() }
 
-  @demands.map(demand => demand.need_by).min() else panic("a pool has a demand")
+  @demands.map(demand => demand.need_by).min() else panic("the pool has a demand")
 }
 
 pub fn Line.surplus(self) -> Int {
@@ -128,10 +166,14 @@ pub fn plan_due(pools: [Pool], terms: Terms, today: Date) -> List<Line> {
   }
 
   claim result.is_empty() == every pool in pools { not cannot_wait(pool, terms, today) }
-  claim every line in result { pools.has(line.pool) and covers_demand(line) }
+  claim every line in result {
+    pools.has(line.pool) and covers_demand(line) and line.cases > 0
+  }
+
   claim result.is_empty() or cents(result) >= terms.minimum_order.units
   claim wastes_no_case(result, terms.minimum_order)
-  claim is_made_up_cheaply(result, terms.minimum_order)
+  claim is_made_up_cheaply(result, pools, terms.minimum_order)
+  claim has_no_discontinued_extra(result, pools)
 
   // No item is listed twice.
   claim if pools.all_distinct(pool => pool.item_id) {
@@ -152,32 +194,48 @@ pub fn plan_due(pools: [Pool], terms: Terms, today: Date) -> List<Line> {
 
   claim every at, line in result {
     cannot_wait(line.pool, terms, today) or every pool in pools {
-      is_needed_as_soon(line.pool, pool) or any i in 0..at { result[i].pool == pool }
+      pool.demands.is_empty()
+        or is_needed_as_soon(line.pool, pool)
+        or any i in 0..at { result[i].pool == pool }
     }
   }
 
   // No spare case is bought while something that's wanted is left out.
   claim if any line in result { has_spare_case(line) } {
     every pool in pools {
-      any line in result { line.pool == pool }
+      pool.demands.is_empty() or any line in result { line.pool == pool }
     }
   }
 
-  chosen = choose(pools, terms, today)
-  lines = plan_all(chosen, terms.minimum_order)
-  prove lines.map(line => line.pool) == chosen
+  wanted_pools = pools.filter(pool => pool.is_wanted())
+  prove due_cents(wanted_pools, terms, today) == due_cents(pools, terms, today)
+  chosen = choose(wanted_pools, terms, today)
+  prove every pool in pools { pool.demands.is_empty() or wanted_pools.has(pool) }
+  lines = plan(chosen, pools, terms.minimum_order)
+  prove lines[..chosen.size].map(line => line.pool) == chosen
+  prove every pool in chosen {
+    any i in 0..chosen.size { lines[i].pool == pool }
+  }
+
+  prove if lines.size > chosen.size or any line in lines { has_spare_case(line) } {
+    every pool in pools {
+      pool.demands.is_empty() or any i in 0..chosen.size { lines[i].pool == pool }
+    }
+  }
 
   lines
 }
 
 // Returns the pools that go into today's order.
 fn choose(pools: [Pool], terms: Terms, today: Date) -> List<Pool> {
+  proved require every pool in pools { pool.demands.size > 0 }
   claim every pool in pools {
     if cannot_wait(pool, terms, today) { result.has(pool) }
   }
 
   claim result.is_empty() == every pool in pools { not cannot_wait(pool, terms, today) }
   claim every pool in result { pools.has(pool) }
+  claim result.sum(pool => needed_cents(pool)) >= due_cents(pools, terms, today)
   claim if pools.all_distinct(pool => pool.item_id) { result.all_distinct(pool => pool.item_id) }
   claim if due_cents(pools, terms, today) >= terms.minimum_order.units {
     every pool in result { cannot_wait(pool, terms, today) }
@@ -210,6 +268,11 @@ fn choose(pools: [Pool], terms: Terms, today: Date) -> List<Pool> {
   prove is_permutation(due + can_wait, pools)
   prove (due + can_wait).all_distinct(pool => pool.item_id)
     == pools.all_distinct(pool => pool.item_id)
+  prove every pool in can_wait { pool.demands.size > 0 }
+  prove every i in 0..can_wait.size {
+    every j in i..can_wait.size { can_wait[i].first_need() <= can_wait[j].first_need() }
+  }
+
   prove every i in 0..can_wait.size {
     every j in i..can_wait.size { is_needed_as_soon(can_wait[i], can_wait[j]) }
   }
@@ -231,59 +294,127 @@ fn choose(pools: [Pool], terms: Terms, today: Date) -> List<Pool> {
   chosen
 }
 
-// Returns an order for all of the pools, however long they could wait.
+// Returns an order for all that's wanted, however long it could wait.
 pub fn plan_all(pools: [Pool], minimum: MinimumOrder) -> List<Line> {
-  claim result.size == pools.size
-  claim every i, line in result { line.pool == pools[i] and covers_demand(line) }
+  claim every pool in pools {
+    pool.demands.is_empty() or any line in result { line.pool == pool }
+  }
+
+  claim result.is_empty() == every pool in pools { pool.demands.is_empty() }
+  claim every line in result {
+    pools.has(line.pool) and covers_demand(line) and line.cases > 0
+  }
+
+  claim if pools.all_distinct(pool => pool.item_id) {
+    result.all_distinct(line => line.pool.item_id)
+  }
+
   claim result.is_empty() or cents(result) >= minimum.units
   claim wastes_no_case(result, minimum)
-  claim is_made_up_cheaply(result, minimum)
+  claim is_made_up_cheaply(result, pools, minimum)
+  claim has_no_discontinued_extra(result, pools)
   claim if pools.sum(pool => needed_cents(pool)) >= minimum.units {
     every line in result { not has_spare_case(line) }
   }
 
-  var lines = pools.map(fewest_cases)
-  top_up(edit lines, minimum)
-  lines
+  plan(pools.filter(pool => pool.is_wanted()), pools, minimum)
 }
 
-// Brings an order up to the minimum with surplus cases of one item, whichever costs least.
-fn top_up(edit lines: List<Line>, minimum: MinimumOrder) {
-  proved require every line in lines { covers_demand(line) and not has_spare_case(line) }
-  proved require cents(lines) == lines.sum(line => needed_cents(line.pool))
-  claim lines.size == (old lines).size
-  claim every i, line in lines { line.pool == (old lines)[i].pool and covers_demand(line) }
-  claim lines.is_empty() or cents(lines) >= minimum.units
-  claim wastes_no_case(lines, minimum)
-  claim is_made_up_cheaply(lines, minimum)
-  claim if cents(old lines) >= minimum.units { lines == old lines }
-
-  shortfall = minimum - lines.sum(line => line.cost())
-  if shortfall <= 0 { return }
-
-  cheapest = lines.find_min_by(line => {
-    line.pool.case_price * cases_worth(shortfall, line.pool.case_price)
-  }) else return
-
-  spare = cases_worth(shortfall, lines[cheapest].pool.case_price)
-  spec added = spare * lines[cheapest].pool.case_price.units
-  prove every line in lines {
-    added <= shortfall.units.ceil_div(line.pool.case_price.units) * line.pool.case_price.units
+// Orders the chosen pools, and meets the minimum with surplus cases of one item.
+fn plan(chosen: [Pool], pools: [Pool], minimum: MinimumOrder) -> List<Line> {
+  spec is_short = not chosen.is_empty() and chosen.sum(pool => needed_cents(pool)) < minimum.units
+  proved require every pool in chosen { pools.has(pool) and pool.demands.size > 0 }
+  proved require if is_short {
+    every pool in pools { pool.demands.is_empty() or chosen.has(pool) }
   }
 
-  prove every line in lines {
+  claim result.size == chosen.size or (is_short and result.size == chosen.size + 1)
+  claim every i, pool in chosen { result[i].pool == pool }
+  claim every line in result {
+    pools.has(line.pool) and covers_demand(line) and line.cases > 0
+  }
+
+  claim if pools.all_distinct(pool => pool.item_id) and chosen.all_distinct(pool => pool.item_id) {
+    result.all_distinct(line => line.pool.item_id)
+  }
+
+  claim result.is_empty() or cents(result) >= minimum.units
+  claim wastes_no_case(result, minimum)
+  claim is_made_up_cheaply(result, pools, minimum)
+  claim is_short or every line in result { not has_spare_case(line) }
+
+  var lines = chosen.map(fewest_cases)
+  shortfall = minimum - lines.sum(line => line.cost())
+  if lines.is_empty() or shortfall <= 0 { return lines }
+
+  if chosen.all(pool => not pool.is_available) and find_substitute(pools, shortfall) is some(pool) {
+    lines.push(fewest_cases(pool))
+  }
+
+  cheapest = find_cheapest(lines, shortfall)
+  spec before = lines
+  spec added = added_cents(lines[cheapest].pool, shortfall)
+  prove cents(before) == minimum.units - shortfall.units
+  prove before.sum(line => needed_cents(line.pool)) == cents(before)
+  prove may_make_up(lines[cheapest].pool, pools)
+  prove every pool in pools {
+    if may_make_up(pool, pools) { added <= added_cents(pool, shortfall) }
+  }
+
+  prove every pool in pools {
     every cases: Size {
-      if cases * line.pool.case_price.units >= shortfall.units {
-        added <= cases * line.pool.case_price.units
+      if cases * pool.case_price.units >= shortfall.units {
+        added_cents(pool, shortfall) <= cases * pool.case_price.units
       }
     }
   } by {
-    rounds_up_least(shortfall.units, line.pool.case_price.units)
+    rounds_up_least(shortfall.units, pool.case_price.units)
   }
 
-  lines[cheapest].cases += spare
-  prove cents(lines) == cents(old lines) + added
-  prove lines.sum(line => needed_cents(line.pool)) == cents(old lines)
+  lines[cheapest].cases += cases_worth(shortfall, lines[cheapest].pool.case_price)
+  prove cents(lines) == cents(before) + added
+  prove lines.sum(line => needed_cents(line.pool)) == cents(before)
+  lines
+}
+
+// Returns the available item that costs least to add. A tie goes to the first in the catalog.
+fn find_substitute(pools: [Pool], shortfall: Money) -> Pool? {
+  claim (result is none) == every pool in pools { not pool.is_available }
+  claim if result is some(found) {
+    pools.has(found) and found.is_available and every pool in pools {
+      if pool.is_available {
+        added_cents(found, shortfall) <= added_cents(pool, shortfall)
+      }
+    }
+  }
+
+  available = pools.filter(pool => pool.is_available)
+  available.min_by(pool => (pool.cost_to_add(shortfall), pool.item_id))
+}
+
+// Returns the line that costs least to add to, of those whose items are available if there are any.
+fn find_cheapest(lines: [Line], shortfall: Money) -> Int {
+  proved require lines.size > 0
+  claim 0 <= result < lines.size
+  claim lines[result].pool.is_available or every line in lines { not line.pool.is_available }
+  claim every line in lines {
+    if line.pool.is_available == lines[result].pool.is_available {
+      added_cents(lines[result].pool, shortfall) <= added_cents(line.pool, shortfall)
+    }
+  }
+
+  lines.find_min_by(line => (not line.pool.is_available, line.pool.cost_to_add(shortfall)))
+    else panic("there's a line")
+}
+
+spec fn added_cents(pool: Pool, shortfall: Money) -> Int {
+  shortfall.units.ceil_div(pool.case_price.units) * pool.case_price.units
+}
+
+fn Pool.cost_to_add(self, shortfall: Money) -> Money {
+  claim result.units == added_cents(self, shortfall)
+
+  @case_price * cases_worth(shortfall, @case_price)
 }
 
 fn cases_worth(amount: Money, price: CasePrice) -> Int { amount.units.ceil_div(price.units) }

@@ -12,8 +12,10 @@ fn pool_of(
     demands.push(Demand { request_id, need_by: march(day), units })
   }
 
-  Pool { item_id, case_size, case_price, demands }
+  Pool { item_id, case_size, case_price, is_available: true, demands }
 }
+
+fn discontinued(take pool: Pool) -> Pool { Pool { ..pool, is_available: false } }
 
 // Plans with a lead time of 5 days, and returns each line's item, cases and surplus.
 fn planned(pools: [Pool], minimum_order: MinimumOrder, day: Int) -> List<(Int, Int, Int)> {
@@ -49,6 +51,28 @@ test "surplus cases are the last resort, and are of the item that costs least to
   pools = [pool_of(1, 12, 30, [(10, 3)]), pool_of(2, 10, 50, [(20, 1)])]
   expect planned(pools, 130, 5) == [(1, 1, 9), (2, 2, 19)]
   expect planned(pools, 135, 5) == [(1, 3, 33), (2, 1, 9)]
+}
+
+test "a tie between the order's available items goes to the one that joined it first" {
+  pools = [
+    discontinued(pool_of(1, 1, 10, [(10, 1)])),
+    pool_of(2, 1, 10, [(30, 1)]),
+    pool_of(3, 1, 10, [(20, 1)]),
+  ]
+
+  expect planned(pools, 50, 5) == [(1, 1, 0), (3, 3, 2), (2, 1, 0)]
+  expect plan_all(pools, 50).map(line => line.cases) == [1, 3, 1]
+}
+
+test "an item that nobody wants is only ordered if the order has no available one to add" {
+  pens = discontinued(pool_of(1, 12, 1, [(10, 2)]))
+  pools = [pens, pool_of(3, 1, 11, []), pool_of(2, 5, 33, []), discontinued(pool_of(4, 1, 1, []))]
+  expect planned(pools, 100, 4) == []
+  expect planned(pools, 1, 5) == [(1, 1, 10)]
+  expect planned(pools, 12, 5) == [(1, 1, 10), (3, 1, 1)]
+  expect planned(pools, 100, 5) == [(1, 1, 10), (2, 3, 15)]
+  expect planned(pools + [pool_of(5, 1, 60, [(30, 1)])], 100, 5) == [(1, 1, 10), (5, 2, 1)]
+  expect plan_all(pools[1..], 100).is_empty()
 }
 
 test "the largest minimum can be met with the cheapest and largest case" {
