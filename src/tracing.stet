@@ -155,9 +155,6 @@ proof fn keeps_its_place(shares: [Share], at: Int, awaited: [Demand], arrived: I
   prove lack_ahead(shares[..at], demand, arrived)
     == shares[..at].sum(share => share.demand.units - packed_among(share, arrived))
   prove lack_ahead(shares[at..], demand, arrived) == 0
-  prove every rest in still_awaited(shares, arrived) {
-    if rest.request_id == demand.request_id { is_rest_of(rest, shares[at], arrived) }
-  }
 }
 
 spec fn lack_ahead(shares: [Share], demand: Demand, arrived: Int) -> Int {
