@@ -16,7 +16,8 @@ None.
 7. My department pays once for a delivery note, whatever capitals it's typed in or spaces are around
    it.
 8. Once I've canceled a request, nothing more is ever ordered for it.
-9. No order has an extra case of a discontinued item while its supplier has an available one.
+9. No order is placed with an extra case of a discontinued item while its supplier has an available
+   one.
 
 ## Other rules
 - Days are calendar days in UTC. A need-by date can't be in the past, but may be too soon to meet.

@@ -89,6 +89,26 @@ def run():
         lines = call(staff, "GET", f"/requests/{request}")["lines"]
         assert all(line["on_order"] == 100_000 for line in lines)
 
+    # Once they're canceled, closing their orders puts nothing back in the pool.
+    at_once("cancel", lambda request: call(staff, "POST", f"/requests/{request}/cancel"), urgent)
+    for placed in get("/orders?status=open")["items"]:
+        call(ADMIN, "POST", f"/orders/{placed['id']}/close", {"reorder": True})
+    assert not get("/waiting")["items"] and not get("/orders?status=open")["items"]
+
+    # The whole catalog is searched for an item to make up the largest minimum, a cent at a time.
+    approve(call(staff, "POST", "/requests", {
+        "need_by": str(TODAY + datetime.timedelta(30)),
+        "lines": [{"item_id": items[0], "quantity": 1}],
+    })["id"])
+    call(ADMIN, "PATCH", f"/items/{items[0]}", {"case_price": 0.01, "is_available": False})
+    call(ADMIN, "PATCH", f"/items/{items[-1]}", {"case_price": 0.01, "case_size": 100_000})
+    order = post(f"/suppliers/{supplier}/orders")
+    assert {line["item_id"]: line["cases"] for line in order["lines"]} == {items[0]: 1, items[-1]: 99_999_999}
+    assert len(get(f"/orders/{order['id']}/items/{items[-1]}/cases")["items"]) == 100
+    lines = [{"item_id": line["item_id"], "units": line["cases"] * line["case_size"]} for line in order["lines"]]
+    post(f"/orders/{order['id']}/deliveries", {"reference": "é" * 100, "lines": lines})
+    assert get(f"/orders/{order['id']}")["status"] == "delivered"
+
 
 with serving():
     run()
