@@ -18,6 +18,11 @@ None.
 8. Once I've canceled a request, nothing more is ever ordered for it.
 9. No order is placed with an extra case of a discontinued item while its supplier has an available
    one.
+10. No approved request waits in the pool, or is ordered for, while its item is in stock.
+11. Every unit that enters stock is still there, or was handed out once, or was written off once,
+    even when calls come at once.
+12. Stock's value, its charges to departments and its write-offs add up, to the cent, to the cost of
+    all that entered stock.
 
 ## Other rules
 - Days are calendar days in UTC. A need-by date can't be in the past, but may be too soon to meet.
@@ -33,14 +38,28 @@ None.
   items costs least to add, or the first in the catalog of those that tie. That item gets a line of
   its own, all surplus. What's available is judged when the order is placed.
 - Nobody is asked before a minimum is made up, so a small request can cause an order of all of it.
-- Surplus is charged to no department, and is reported by itself. It isn't offered to later requests.
+- Surplus becomes stock when its delivery is recorded. `surplus` in `/charges` is the cost of what was
+  delivered in the period, whatever became of it. `from_stock` and `written_off` are the value that
+  left stock in the period, and departments' totals include the first.
+- Stock fills approved requests' unordered units at once: on approval, when a delivery leaves surplus,
+  and when closing an order returns units to the pool. The earliest need-by date goes first. A request
+  takes what there is, which counts as received, and the rest stays in the pool.
+- Units on order take no stock, however soon they're needed. A discontinued item's stock is used too.
+- Stock leaves in the order that its deliveries were recorded, at the price of the order that it came
+  on. Each unit keeps its place in that order line's running total, which is rounded down to the cent.
+- Filling makes a hand-out for each request, item and delivery drawn on. It has that delivery's and
+  order's ids, and its `received_on` is the day that it left stock.
+- A write-off takes units in the same order and at the same price as a request would. It's charged to
+  no department, and can't be undone.
+- Stock has no part in choosing the item that makes up a minimum, so extra cases may add to it.
 - The service sends nothing to suppliers. A buyer reads the open orders each day and passes them on,
   so a supplier's lead time should allow for that.
 - A short delivery serves only the requests whose units are in its own order.
 - Of two requests with the same need-by date, the one that was submitted first is served first.
 - Cases are numbered in the order that they're handed out, so the first to arrive is case 1.
 - An order keeps the case sizes and prices of the day it was placed. Money is in one currency.
-- Units are charged when they arrive, to the department that the requester was in when they asked.
+- Units are charged when they're handed out, to the department that the requester was in when they
+  asked.
 - Someone who moves to another department still sees their own requests, and their old department's
   managers still see and decide them.
 - A delivery counts units, so a case may come broken. More than was ordered is refused. A delivery
@@ -57,7 +76,8 @@ None.
   order, and everyone else's is by delivery, item and request.
 - Rule 6 allows what a department can infer from pooling: gaps in the numbers of requests, orders
   and deliveries, an item that's ordered early for someone else, a short delivery that passes it
-  over, and a cent of rounding that depends on how many units came before its own.
+  over, a cent of rounding that depends on how many units came before its own, and that there was
+  stock.
 - Admins are trusted to keep rule 6. One can make a token for a manager, and act in their name.
 - A change of role, or the end of a token, also applies to calls that are still being sent.
 - The first admin signs in with ADMIN_TOKEN, and no route can change that account.
