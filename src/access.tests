@@ -44,6 +44,7 @@ fn set_up_department(name: Str) -> Customer {
     staff_only: [
       "/accounts/*",
       "/orders/*",
+      "/stock",
       "POST /departments",
       "POST PATCH /suppliers/*",
       "PATCH /items/*",

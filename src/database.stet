@@ -287,5 +287,34 @@ pub Migrations is db.Schema {
             and supplier_id = (select supplier_id from purchase_order where id = new.order_id))
         """,
     ),
+    // A lot is what's left in stock of a delivery line's surplus. `earlier_units` counts the units
+    // of its order's line that come before those. Surplus from before this step has no lot.
+    db.step(
+      "create_lot",
+      """
+        create table lot (
+          delivery_id bigint not null,
+          item_id bigint not null,
+          units bigint not null check (units >= 0),
+          value numeric(20, 2) not null,
+          earlier_units bigint not null check (earlier_units >= 0),
+          case_size bigint not null check (case_size > 0),
+          case_price numeric(20, 2) not null check (case_price > 0),
+          constraint lot_is_worth_its_units check (value * 100
+            = div((earlier_units + units) * case_price * 100, case_size)
+            - div(earlier_units * case_price * 100, case_size)),
+          primary key (delivery_id, item_id),
+          foreign key (delivery_id, item_id) references delivery_line);
+        create index lot_in_stock on lot (item_id, delivery_id) where units > 0
+        """,
+    ),
+    db_rules.on_insert(
+      "surplus_becomes_stock",
+      "delivery_line",
+      """
+        new.surplus = 0
+          or exists (select 1 from lot where delivery_id = new.delivery_id and item_id = new.item_id)
+        """,
+    ),
   ]
 }

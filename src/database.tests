@@ -3,7 +3,8 @@ import sql
 import server/scenarios
 import server/test_db
 import ./helpers {
-  Office, admin, approved, ask, deliver, open_office, order_now, test_keys, with_server,
+  Office, admin, approved, ask, deliver, open_office, open_with_seven_ordered, order_now, test_keys,
+  with_server,
 }
 import ./main
 
@@ -140,5 +141,22 @@ test "notes that an older build recorded twice all stay, and can't be recorded a
     listed = admin().get("/orders/1/deliveries")
     expect [0, 1, 2, 3].map(i => listed.text_at("items.{i}.reference"))
       == ["DN-1", "dn-1", " DN-1 ", "DN-2"]
+  })
+}
+
+test "the database refuses to lose stock or change its price" {
+  with_server(() => {
+    Office { bea, pens, .. } = open_with_seven_ordered()
+    expect deliver(bea, 1, "A", [(pens, 11)]).status() == 201
+
+    expect objection("update lot set case_price = 36").contains("lot_is_worth_its_units")
+    expect objection("""
+      with counted as (update order_line set received = 12),
+        noted as (
+          insert into delivery (order_id, reference, received_by, received_on)
+          values (1, 'B', 1, '2027-03-01') returning id)
+      insert into delivery_line select id, 1, 1, 1, 1, 2.50 from noted
+      """)
+      .contains("surplus_becomes_stock")
   })
 }

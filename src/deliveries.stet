@@ -102,6 +102,14 @@ fn receive_line(edit tx: Tx, delivery_id: Int, order_id: Int, line: NewLine, awa
     values ({delivery_id}, {order_id}, {item_id}, {units}, {split.surplus}, {split.surplus_charge})
     """)
 
+  if split.surplus > 0 {
+    tx.execute("""
+      insert into lot (delivery_id, item_id, units, value, earlier_units, case_size, case_price)
+      values ({delivery_id}, {item_id}, {split.surplus}, {split.surplus_charge},
+        {ordered.received + units - split.surplus}, {ordered.case_size}, {ordered.case_price})
+      """)
+  }
+
   served = split.hand_outs.filter(given => given.units > 0)
   _ = tx.insert_all_into("hand_out", served.map(given => NewHandOut {
     delivery_id,

@@ -120,3 +120,28 @@ pub fn received(request_id: Int) -> Int {
 pub fn close_order(buyer: TestClient, order_id: Int, reorder: Bool) -> Reply {
   buyer.post("/orders/{order_id}/close", json.object().put("reorder", reorder).finish())
 }
+
+// Ann's 7 pens are on order 1, which is for one case, since the supplier now has no minimum.
+pub fn open_with_seven_ordered() -> Office {
+  office = open_office()
+  set_minimum(office.acme, 0)
+  _ = approved(office.ann, "2027-03-31", [(office.pens, 7)])
+  expect order_now(office.acme).int_at("id") == 1
+  office
+}
+
+pub fn open_with_five_in_stock() -> Office {
+  office = open_with_seven_ordered()
+  expect deliver(office.bea, 1, "A", [(office.pens, 12)]).int_at("id") == 1
+  office
+}
+
+// Describes each item on the first page of a list, by the values of some of its fields.
+pub fn listed(person: TestClient, path: Str, fields: [Str]) -> List<Text> {
+  reply = person.get(path)
+  List.filled_by(reply.int_at("items.size"), at => {
+    fields.map(field => reply.json_at("items.{at}.{field}").replace("\"", "")).join(" ")
+  })
+}
+
+pub fn in_stock() -> List<Text> { listed(admin(), "/stock", ["units", "item", "value"]) }

@@ -223,6 +223,7 @@ fn History.take_step(edit self, step: Step) {
   check_rules()
   @check_unwanted()
   views.match_orders(edit @world, @clients[buyer_id - 1])
+  @viewer(buyer_id, page_size: 2).check_stock()
   @viewer(@steps_taken % @clients.size + 1, page_size: 100).check_lists()
 }
 

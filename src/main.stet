@@ -21,6 +21,7 @@ import ./orders
 import ./reports
 import ./requests
 import ./reviews
+import ./stock
 import ./suppliers
 import ./tracing
 
@@ -37,6 +38,7 @@ fn add_routes(edit router: http.Router<Credential>) {
   deliveries.add_routes(edit router)
   reports.add_routes(edit router)
   closing.add_routes(edit router)
+  stock.add_routes(edit router)
   router.health("/healthz", () => true)
 }
 

@@ -55,6 +55,7 @@ pub data Model {
   requests: List<Request> = [],
   orders: List<Order> = [],
   arrived: List<Unit> = [],
+  stock: List<Unit> = [],  // oldest first
 }
 
 pub fn days_after(date: Date, days: Int) -> Date {
@@ -244,6 +245,7 @@ pub fn Model.deliver(
 
   if order.lines.all(line => line.missing().is_empty()) { order.status = :delivered }
   @orders[order_at] = order
+  @stock.append(arrived.filter(unit => unit.owner is none))
   @arrived.append(arrived)
   201
 }

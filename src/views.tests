@@ -242,6 +242,26 @@ fn Viewer.check_charges(self, query: Str, units: [Unit]) {
   expect json.decode<Charges>(reply.body) == expected
 }
 
+// ## Stock
+
+data Stocked is Json { item_id: Int, supplier_id: Int, units: Int, value: Money }
+
+pub fn Viewer.check_stock(self) {
+  var expected = List<Stocked>()
+  for at, item in @world.items {
+    units = @world.stock.filter(unit => unit.item_id == at + 1)
+    if units.is_empty() { continue }
+    expected.push(Stocked {
+      item_id: at + 1,
+      supplier_id: item.supplier_id,
+      units: units.size,
+      value: price_of(units),
+    })
+  }
+
+  expect read_all<Stocked>(@client, "/stock?limit={@page_size}") == expected
+}
+
 // ## Orders
 
 data Numbered is Json { id: Int }
