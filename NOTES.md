@@ -4,6 +4,9 @@
 None.
 
 ## What must always hold
+The stock ticket is unfinished, so don't deploy this. Surplus enters stock and is listed, but filling,
+write-offs, their charges and rules 10 to 12 aren't built yet.
+
 1. Every order is for whole cases and meets the supplier's minimum, and each of its units is either
    somebody's or marked as surplus.
 2. My approved request is never held for pooling past its last safe ordering day.
