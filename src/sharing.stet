@@ -12,17 +12,17 @@ pub data HandOut { awaited: Demand, units: Int, charge: Money }
 pub data Split { hand_outs: List<HandOut>, surplus: Int, surplus_charge: Money }
 
 // The price of an order's first `units`, in cents that are rounded down.
-spec fn cents_for(units: Int, arrival: Arrival) -> Int {
+pub spec fn cents_for(units: Int, arrival: Arrival) -> Int {
   units * arrival.case_price.units / arrival.case_size
 }
 
-spec fn is_within_a_cent(charge: Money, units: Int, arrival: Arrival) -> Bool {
+pub spec fn is_within_a_cent(charge: Money, units: Int, arrival: Arrival) -> Bool {
   (charge.units * arrival.case_size - units * arrival.case_price.units).abs() < arrival.case_size
 }
 
 // A case's price needn't divide by its size. Rounding the running total, and not each part, makes
 // the parts of a case add up to its price, however many deliveries it's spread over.
-fn Arrival.charge(self, skipped: Size, units: Size) -> Money {
+pub fn Arrival.charge(self, skipped: Size, units: Size) -> Money {
   claim result.units
     == cents_for(@earlier_units + skipped + units, self) - cents_for(@earlier_units + skipped, self)
   claim result >= 0 and is_within_a_cent(result, units, self)
