@@ -5,13 +5,14 @@ import server/request_search
 import server/scenarios { served_routes, wait }
 import ./helpers {
   Office, approved, open_office, act, add_department, add_item, add_person, add_supplier, admin,
-  ask, close_order, deliver, order_now, test_keys, with_server,
+  ask, close_order, deliver, order_now, test_keys, with_server, write_off,
 }
 
 with scenarios
 with Keys, KeyChecks = test_keys()
 
-// Leaves a department with requests at each stage, an open order and a closed one.
+// Leaves a department with requests at each stage, an open order and a closed one. Its supplier
+// has an item in stock.
 fn set_up_department(name: Str) -> Customer {
   department = add_department(name)
   manager = add_person("{name} manager", "manager", department)
@@ -33,6 +34,11 @@ fn set_up_department(name: Str) -> Customer {
     }
   }
 
+  spare = add_item(supplier, "Tape", 5, 50)
+  _ = approved(staff, "2027-03-20", [(spare, 1)])
+  expect deliver(buyer, order_now(supplier).int_at("id"), "A", [(spare, 5)]).status() == 201
+  expect write_off(buyer, spare, 1).status() == 201
+
   ids = [1, 2, 3, 4].map(units => ask(staff, "2027-03-20", [(item, units)]).int_at("id"))
   for at, action in ["cancel", "reject", "approve"] {
     expect act(manager, action, ids[at]).status() == 200
@@ -45,6 +51,7 @@ fn set_up_department(name: Str) -> Customer {
       "/accounts/*",
       "/orders/*",
       "/stock",
+      "/write-offs",
       "POST /departments",
       "POST PATCH /suppliers/*",
       "PATCH /items/*",
@@ -115,13 +122,19 @@ const writes: List<Write> = [
     body: `{"reference":"A","lines":[{"item_id":1,"units":1}]}`,
   },
   Write { route: "POST /orders/:id/close", path: "/orders/1/close", body: `{"reorder":false}` },
+  Write {
+    route: "POST /write-offs",
+    path: "/write-offs",
+    body: `{"item_id":2,"units":1,"reason":"Lost"}`,
+  },
 ]
 
-// Leaves an open order, and three requests to decide.
+// Leaves an open order, paper in stock, and three requests to decide.
 fn prepare_writes() {
-  Office { ann, acme, pens, .. } = open_office()
-  _ = approved(ann, "2027-03-25", [(pens, 8)])
+  Office { ann, bea, acme, pens, paper, .. } = open_office()
+  _ = approved(ann, "2027-03-25", [(pens, 8), (paper, 1)])
   expect order_now(acme).status() == 201
+  expect deliver(bea, 1, "Paper", [(paper, 10)]).status() == 201
   for units in 1..=3 {
     expect ask(ann, "2027-03-25", [(pens, units)]).status() == 201
   }

@@ -316,5 +316,59 @@ pub Migrations is db.Schema {
           or exists (select 1 from lot where delivery_id = new.delivery_id and item_id = new.item_id)
         """,
     ),
+    // A withdrawal is what one request or write-off took from a lot. A request's is listed with the
+    // hand-outs, so the two tables share their ids.
+    db.step(
+      "create_withdrawal",
+      """
+        create table write_off (
+          id bigserial primary key,
+          item_id bigint not null references item,
+          reason text not null,
+          written_off_by bigint not null references account,
+          written_off_on date not null,
+          unique (item_id, id));
+        create table withdrawal (
+          id bigint primary key default nextval('hand_out_id_seq'),
+          delivery_id bigint not null,
+          item_id bigint not null,
+          request_id bigint,
+          write_off_id bigint,
+          units bigint not null check (units > 0),
+          value numeric(20, 2) not null check (value >= 0),
+          taken_on date not null,
+          constraint withdrawal_has_one_taker check ((request_id is null) <> (write_off_id is null)),
+          unique (delivery_id, item_id, request_id),
+          foreign key (delivery_id, item_id) references lot,
+          foreign key (request_id, item_id) references request_line,
+          foreign key (item_id, write_off_id) references write_off (item_id, id));
+        create index withdrawal_by_request on withdrawal (request_id, item_id);
+        create index withdrawal_by_write_off on withdrawal (write_off_id);
+        create index withdrawal_by_day on withdrawal (taken_on)
+        """,
+    ),
+    db_rules.always(
+      "stock_is_accounted_for",
+      "lot",
+      """
+        units + (select coalesce(sum(units), 0) from withdrawal
+            where delivery_id = lot.delivery_id and item_id = lot.item_id)
+          = (select surplus from delivery_line
+            where delivery_id = lot.delivery_id and item_id = lot.item_id)
+        """,
+    ),
+    db_rules.always(
+      "stock_value_adds_up",
+      "lot",
+      """
+        value + (select coalesce(sum(value), 0) from withdrawal
+            where delivery_id = lot.delivery_id and item_id = lot.item_id)
+          = (select surplus_charge from delivery_line
+            where delivery_id = lot.delivery_id and item_id = lot.item_id)
+        """,
+    ),
+    db_rules.on_delete("lots_are_kept", "lot", "false"),
+    db_rules.on_update("withdrawal_is_final", "withdrawal", "false"),
+    db_rules.on_delete("withdrawals_are_kept", "withdrawal", "false"),
   ]
 }

@@ -4,7 +4,7 @@ import server/scenarios
 import server/test_db
 import ./helpers {
   Office, admin, approved, ask, deliver, open_office, open_with_seven_ordered, order_now, test_keys,
-  with_server,
+  with_server, write_off,
 }
 import ./main
 
@@ -158,5 +158,17 @@ test "the database refuses to lose stock or change its price" {
       insert into delivery_line select id, 1, 1, 1, 1, 2.50 from noted
       """)
       .contains("surplus_becomes_stock")
+
+    expect objection("delete from lot").contains("lots_are_kept")
+    expect write_off(bea, pens, 1).status() == 201
+    expect objection("update lot set units = 2, case_price = 45").contains("stock_is_accounted_for")
+    expect objection("update lot set value = 9, case_price = 36").contains("stock_value_adds_up")
+    expect objection("update withdrawal set taken_on = '2027-02-01'")
+      .contains("withdrawal_is_final")
+    expect objection("update withdrawal set request_id = 1").contains("withdrawal_has_one_taker")
+    expect objection("""
+      with undone as (delete from withdrawal) update lot set units = 4, value = 10, earlier_units = 7
+      """)
+      .contains("withdrawals_are_kept")
   })
 }

@@ -1,5 +1,6 @@
 // Decides which units leave an item's stock, who gets them, and what they cost. Lots are listed
 // oldest first.
+import sql { Row }
 import ./amounts { Money }
 import ./packing { is_ahead }
 import ./pooling { Demand }
@@ -7,9 +8,11 @@ import ./sharing { Arrival, cents_for, is_within_a_cent }
 
 // What's left of one delivery's surplus. It's priced as if those units had just arrived.
 pub data Lot { delivery_id: Int, rest: Arrival }
+pub Lot is Row
 
 // What's taken from one lot.
 pub data Part { delivery_id: Int, units: Size, value: Money }
+pub Part is Row
 
 pub data Filled { demand: Demand, parts: List<Part> }
 

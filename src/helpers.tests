@@ -145,3 +145,8 @@ pub fn listed(person: TestClient, path: Str, fields: [Str]) -> List<Text> {
 }
 
 pub fn in_stock() -> List<Text> { listed(admin(), "/stock", ["units", "item", "value"]) }
+
+pub fn write_off(buyer: TestClient, item_id: Int, units: Int, reason: Str = "Lost") -> Reply {
+  body = json.object().put("item_id", item_id).put("units", units).put("reason", reason)
+  buyer.post("/write-offs", body.finish())
+}

@@ -9,7 +9,7 @@ import server/test_db
 import ./amounts { Money }
 import ./helpers {
   Office, act, add_item, add_supplier, admin, ask, close_order, deliver, open_office, order_now,
-  test_keys, with_server,
+  test_keys, with_server, write_off,
 }
 import ./model { Action, Item, Model, Person, Role, Supplier, days_after }
 import ./views
@@ -46,6 +46,7 @@ type Step =
   | receive_rest(order: Pick)
   | retype_note(order: Pick, in_capitals: Bool, margin: Pick)
   | close(order: Pick, reorder: Bool)
+  | write_off(by: PersonId, item: ItemId, units: Few)
   | set_terms(supplier: OneOrTwo, lead_days: Days, minimum_in_tens: Pick)
   | set_item(item: ItemId, case_size: Few, price_level: Few, is_available: Bool)
   | move(person: Movable, role: Role, department: OneOrTwo)
@@ -181,6 +182,9 @@ fn History.apply(edit self, step: Step) {
       reply = close_order(buyer, views.id_of(@world.orders[at]), reorder)
       expect reply.status() == @world.close(at, reorder)
     }
+    :write_off(by, item, units) => {
+      expect write_off(@client(by), item, units).status() == @world.write_off(by, item, units)
+    }
     :set_terms(supplier, lead_days, minimum_in_tens) => {
       terms = json.object().put("lead_days", lead_days).put("minimum_order", minimum_in_tens * 10)
       expect buyer.patch("/suppliers/{supplier}", terms.finish()).status() == 200
@@ -278,6 +282,7 @@ fn run_history(steps: [Step]) {
       history.viewer(person_id, page_size: 100).check_filters()
     }
 
+    history.viewer(buyer_id, page_size: 2).check_write_offs()
     for order in history.world.orders {
       views.check_order(order, history.client(buyer_id))
       history.viewer(buyer_id, page_size: 3).check_cases(order)
@@ -349,7 +354,7 @@ fn busy_step(edit rng: random.Rng) -> Step {
   (item, other_item) = (rng.between(1, 5), rng.between(1, 5))
   (pick, few, days) = (rng.below(16), rng.between(1, 15), rng.below(16))
   (person, either) = (rng.between(2, 5), rng.between(1, 2))
-  match rng.below(34) {
+  match rng.below(37) {
     0..=9 => :request(person, item, other_item, few, days, is_approved: rng.chance(0.6))
     10..=15 => :act(rng.between(1, 6), Action.all[rng.below(3)], pick / 3)
     16..=21 => :receive(pick, line: rng.below(3), units: few)
@@ -360,6 +365,7 @@ fn busy_step(edit rng: random.Rng) -> Step {
     27 => :set_item(item, few, price_level: rng.between(1, 15), is_available: rng.chance(0.8))
     28 => :move(person, role: if rng.chance(0.5) { :staff } else { :manager }, department: either)
     29..=30 => :retype_note(pick, in_capitals: rng.chance(0.5), margin: few)
+    31..=33 => :write_off(buyer_id, item, units: few / 3 + 1)
     else => :pass_days(either)
   }
 }

@@ -24,6 +24,7 @@ import ./reviews
 import ./stock
 import ./suppliers
 import ./tracing
+import ./write_offs
 
 fn add_routes(edit router: http.Router<Credential>) {
   departments.add_routes(edit router)
@@ -39,6 +40,7 @@ fn add_routes(edit router: http.Router<Credential>) {
   reports.add_routes(edit router)
   closing.add_routes(edit router)
   stock.add_routes(edit router)
+  write_offs.add_routes(edit router)
   router.health("/healthz", () => true)
 }
 

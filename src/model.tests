@@ -47,6 +47,8 @@ pub data Unit {
   price: Int,
 }
 
+pub data WriteOff { item_id: Int, written_off_on: Date, units: List<Unit> }
+
 pub data Model {
   today: Date,
   people: List<Person>,
@@ -56,6 +58,7 @@ pub data Model {
   orders: List<Order> = [],
   arrived: List<Unit> = [],
   stock: List<Unit> = [],  // oldest first
+  write_offs: List<WriteOff> = [],
 }
 
 pub fn days_after(date: Date, days: Int) -> Date {
@@ -267,4 +270,23 @@ pub fn Model.close(edit self, order_at: Int, reorder: Bool) -> Int {
   }
 
   200
+}
+
+// ## Stock
+
+fn Model.take_oldest(edit self, item_id: Int) -> Unit? {
+  at = try @stock.find_where(unit => unit.item_id == item_id)
+  @stock.remove(at)
+}
+
+pub fn Model.write_off(edit self, person_id: Int, item_id: Int, count: Int) -> Int {
+  if @people[person_id - 1].role is :staff | :manager { return 403 }
+  if count > @stock.count(unit => unit.item_id == item_id) { return 409 }
+  var units = List<Unit>()
+  for _ in 0..count {
+    units.push(@take_oldest(item_id) else panic("they were counted"))
+  }
+
+  @write_offs.push(WriteOff { item_id, written_off_on: @today, units })
+  201
 }

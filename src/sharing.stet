@@ -1,10 +1,12 @@
 // Shares out a delivery of one item, and works out what each part of it costs.
+import sql { Row }
 import ./amounts { CasePrice, CaseSize, Money }
 import ./packing
 import ./pooling { Demand }
 
 // The units of one item that have just arrived, and how many its order had received before.
 pub data Arrival { units: Size, earlier_units: Size, case_size: CaseSize, case_price: CasePrice }
+pub Arrival is Row
 
 pub data HandOut { awaited: Demand, units: Int, charge: Money }
 

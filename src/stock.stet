@@ -1,11 +1,13 @@
-// Surplus that has arrived is kept as stock.
+// Surplus that has arrived is kept as stock. This lists it, and saves what drawing.stet takes out.
 import json { Json }
 import sql { Row }
+import time { Date }
 import server/db { Page, Tx }
 import server/http
 import server/verbs { Verbs }
 import ./access { Buyer, Credential }
 import ./amounts { Money }
+import ./drawing { Lot, Part }
 import ./fields { Paging }
 
 pub fn add_routes(edit router: http.Router<Credential>) { router.query("GET /stock", list_stock) }
@@ -24,4 +26,48 @@ fn list_stock(_: Buyer, edit tx: Tx, filter: Filter, paging: Paging) -> Page<Sto
 
   if filter.supplier_id is some(id) { rows = rows.where("supplier_id = {id}") }
   tx.page<Stocked>(rows, "item_id", paging.page())
+}
+
+// ## Withdrawing
+
+data LotOf is Row { item_id: Int, lot: Lot }
+
+// Returns the lots of each of these items that's in stock, oldest first.
+pub fn read_lots(edit tx: Tx, item_ids: [Int]) -> Map<Int, List<Lot>> {
+  rows = tx.all<LotOf>(
+    "select * from lot where item_id = any({item_ids}) and units > 0 order by item_id, delivery_id"
+  )
+
+  var lots = Map<Int, List<Lot>>()
+  for each in rows { lots.get_or_insert(each.item_id, []).push(each.lot) }
+  lots
+}
+
+// It's for either a request or a write-off.
+pub data Withdrawal {
+  item_id: Int,
+  part: Part,
+  taken_on: Date,
+  request_id: Int? = none,
+  write_off_id: Int? = none,
+}
+
+pub Withdrawal is Row
+
+pub fn withdraw(edit tx: Tx, taken: [Withdrawal]) {
+  _ = tx.insert_all_into("withdrawal", taken)
+  tx.execute("""
+    update lot set units = lot.units - gone.units, value = lot.value - gone.value,
+      earlier_units = lot.earlier_units + gone.units
+    from (
+      select delivery_id, item_id, sum(units)::bigint as units, sum(value) as value
+      from unnest(
+          {taken.map(each => each.part.delivery_id)}::bigint[],
+          {taken.map(each => each.item_id)}::bigint[],
+          {taken.map(each => each.part.units)}::bigint[],
+          {taken.map(each => each.part.value)}::numeric[])
+        as part (delivery_id, item_id, units, value)
+      group by delivery_id, item_id) gone
+    where lot.delivery_id = gone.delivery_id and lot.item_id = gone.item_id
+    """)
 }

@@ -262,6 +262,19 @@ pub fn Viewer.check_stock(self) {
   expect read_all<Stocked>(@client, "/stock?limit={@page_size}") == expected
 }
 
+data WrittenOff is Json { item_id: Int, units: Int, value: Money, written_off_on: Date }
+
+pub fn Viewer.check_write_offs(self) {
+  expected = @world.write_offs.map(each => WrittenOff {
+    item_id: each.item_id,
+    units: each.units.size,
+    value: price_of(each.units),
+    written_off_on: each.written_off_on,
+  })
+
+  expect read_all<WrittenOff>(@client, "/write-offs?limit={@page_size}") == expected
+}
+
 // ## Orders
 
 data Numbered is Json { id: Int }
