@@ -5,6 +5,7 @@ import server/http
 import server/row
 import server/verbs { Verbs }
 import ./access { Buyer, Credential }
+import ./filling
 import ./orders
 import ./replies { Saved, saved }
 import ./reviews
@@ -37,6 +38,11 @@ fn close(buyer: Buyer, edit tx: Tx, id: Int, closing: Closing) -> Saved {
     where line.request_id = lack.request_id and line.item_id = lack.item_id
     """)
   tx.execute("update share set awaited = 0 where order_id = {id} and awaited > 0")
+
+  if closing.reorder {
+    item_ids = tx.all<Int>("select item_id from order_line where order_id = {id}")
+    filling.fill_pools(buyer, edit tx, item_ids)
+  }
 
   reviews.review(edit tx, supplier_id)  // What went back to the pool may be past its last safe day.
   saved(id)

@@ -370,5 +370,17 @@ pub Migrations is db.Schema {
     db_rules.on_delete("lots_are_kept", "lot", "false"),
     db_rules.on_update("withdrawal_is_final", "withdrawal", "false"),
     db_rules.on_delete("withdrawals_are_kept", "withdrawal", "false"),
+    db_rules.drop("requests_are_accounted_for"),
+    db_rules.always(
+      "requested_units_are_accounted_for",
+      "request_line",
+      """
+        quantity = unordered + dropped
+          + (select coalesce(sum(awaited + received), 0) from share
+            where request_id = request_line.request_id and item_id = request_line.item_id)
+          + (select coalesce(sum(units), 0) from withdrawal
+            where request_id = request_line.request_id and item_id = request_line.item_id)
+        """,
+    ),
   ]
 }

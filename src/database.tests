@@ -31,7 +31,8 @@ test "the database refuses a write that breaks a rule" {
 
     expect objection("update order_line set surplus = surplus + 1")
       .contains("cases_are_accounted_for")
-    expect objection("update request_line set unordered = 1").contains("requests_are_accounted_for")
+    expect objection("update request_line set unordered = 1")
+      .contains("requested_units_are_accounted_for")
     expect objection("update delivery_line set units = 4").contains("deliveries_are_accounted_for")
     expect objection("update share set awaited = 4, received = 4")
       .contains("received_was_handed_out")

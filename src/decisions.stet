@@ -6,6 +6,7 @@ import server/db { Tx }
 import server/http
 import server/verbs { Verbs }
 import ./access { Credential, Person }
+import ./filling
 import ./replies { Saved, saved }
 import ./requests { Status }
 import ./reviews
@@ -20,6 +21,7 @@ data Case is Row { id: Int, requester_id: Int, department_id: Int, need_by: Date
 
 fn approve(person: Person, edit tx: Tx, id: Int) -> Saved {
   case = decide(person, edit tx, id, :approved)
+  filling.fill_request(edit tx, id, case.need_by)
   reviews.review_for_request(edit tx, id, case.need_by)
   saved(id)
 }

@@ -10,6 +10,7 @@ import server/verbs { Verbs }
 import ./access { Buyer, Credential }
 import ./amounts { CasePrice, CaseSize, Money }
 import ./fields { Name, Paging }
+import ./filling
 import ./orders
 import ./pooling { Demand }
 import ./replies { Saved, saved }
@@ -57,6 +58,7 @@ fn receive(buyer: Buyer, edit tx: Tx, order_id: Int, new: NewDelivery) -> Saved 
     receive_line(edit tx, id, order_id, line, awaited.swap_remove(line.item_id) else [])
   }
 
+  filling.fill_pools(buyer, edit tx, item_ids)
   tx.execute("""
     update purchase_order set status = 'delivered'
     where id = {order_id} and not exists (

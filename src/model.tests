@@ -37,7 +37,7 @@ pub data Order {
   references: List<Text> = [],
 }
 
-// One unit that has arrived.
+// One unit that has arrived. Surplus is listed again, with an owner, if it's handed out from stock.
 pub data Unit {
   delivery_id: Int,
   order_id: Int?,
@@ -45,6 +45,7 @@ pub data Unit {
   item_id: Int,
   owner: Int?,
   price: Int,
+  from_stock: Bool = false,
 }
 
 pub data WriteOff { item_id: Int, written_off_on: Date, units: List<Unit> }
@@ -204,6 +205,7 @@ pub fn Model.order(edit self, supplier_id: Int, is_early: Bool) -> Int {
 
 // Call this after every step. The service has to work out for itself when a review is needed.
 pub fn Model.review(edit self) {
+  for item_id in 1..=@items.size { @fill(item_id) }
   for supplier_id in 1..=@suppliers.size { _ = @order(supplier_id, is_early: false) }
 }
 
@@ -277,6 +279,16 @@ pub fn Model.close(edit self, order_at: Int, reorder: Bool) -> Int {
 fn Model.take_oldest(edit self, item_id: Int) -> Unit? {
   at = try @stock.find_where(unit => unit.item_id == item_id)
   @stock.remove(at)
+}
+
+fn Model.fill(edit self, item_id: Int) {
+  for owner in @pooled(item_id) {
+    unit = @take_oldest(item_id) else return
+    @arrived.push(Unit { ..unit, owner, received_on: @today, from_stock: true })
+    for edit line in @requests[owner - 1].lines {
+      if line.item_id == item_id { line.unordered -= 1 }
+    }
+  }
 }
 
 pub fn Model.write_off(edit self, person_id: Int, item_id: Int, count: Int) -> Int {

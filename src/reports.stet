@@ -1,4 +1,5 @@
-// What deliveries produce: hand-out lists, departments' charges, and who is still waiting.
+// What deliveries and stock produce: hand-out lists, departments' charges, and who is still
+// waiting.
 import json { Json }
 import sql { Row }
 import time { Date }
@@ -16,7 +17,7 @@ pub fn add_routes(edit router: http.Router<Credential>) {
   router.query("GET /waiting", list_waiting)
 }
 
-// The days of delivery to report on, including both ends.
+// The days to report on, including both ends. What comes from stock counts on the day that it left.
 data Period is http.Query { from: Date? = none, to: Date? = none }
 
 fn Period.covers(self) -> sql.Fragment<Period> {
@@ -41,12 +42,14 @@ data HandOut is Json, Row {
   item: Text,
   units: Int,
   charge: Money,
+  from_stock: Bool,
 }
 
 data Filter is http.Query {
   delivery_id: Int? = none,
   department_id: Int? = none,
   request_id: Int? = none,
+  from_stock: Bool? = none,
 }
 
 fn list_hand_outs(
@@ -60,21 +63,31 @@ fn list_hand_outs(
     every each in result.items { each.id is none }
   }
 
+  // Postgres only reads a union through its tables' indexes if its parts have no joins or
+  // conditions. The join with requests leaves out the write-offs.
   var rows: sql.Rows<HandOut> = """
-    select hand_out.*, delivery.received_on, person.name as requester, request.department_id,
-      department.name as department, request.need_by, item.name as item
-    from hand_out
-      join {access.visible_requests(person)} on request.id = hand_out.request_id
+    select given.*, delivery.order_id, coalesce(given.taken_on, delivery.received_on) as received_on,
+      person.name as requester, request.department_id, department.name as department,
+      request.need_by, item.name as item
+    from (
+        select id, delivery_id, item_id, request_id, units, charge,
+          false as from_stock, null::date as taken_on
+        from hand_out
+        union all
+        select id, delivery_id, item_id, request_id, units, value, true, taken_on from withdrawal
+      ) given
+      join {access.visible_requests(person)} on request.id = given.request_id
       join {access.names()} person on person.id = request.requester_id
       join department on department.id = request.department_id
-      join delivery on delivery.id = hand_out.delivery_id
-      join item on item.id = hand_out.item_id
-    where {period.covers()}
+      join delivery on delivery.id = given.delivery_id
+      join item on item.id = given.item_id
     """
 
+  rows = rows.where("{period.covers()}")
   if filter.delivery_id is some(id) { rows = rows.where("delivery_id = {id}") }
   if filter.department_id is some(id) { rows = rows.where("department_id = {id}") }
   if filter.request_id is some(id) { rows = rows.where("request_id = {id}") }
+  if filter.from_stock is some(wanted) { rows = rows.where("from_stock = {wanted}") }
   if person.is_buyer() { return tx.page<HandOut>(rows, "id", paging.page()) }
 
   // Ids count the hand-outs to other departments, and a page's `next` shows what it's sorted by.
@@ -98,13 +111,20 @@ fn show_charges(person: Person, edit tx: Tx, period: Period) -> Charges {
     (result.surplus is not none) == (person.role is :buyer | :admin)
   }
 
+  charged = access.charged_requests(person)
   departments = tx.all<Charge>("""
     select department.id as department_id, department.name as department,
-      coalesce(sum(hand_out.charge), 0) as total
-    from hand_out
-      join {access.charged_requests(person)} on request.id = hand_out.request_id
-      join department on department.id = request.department_id
-      join delivery on delivery.id = hand_out.delivery_id
+      coalesce(sum(given.charge), 0) as total
+    from (
+        select request.department_id, hand_out.charge, delivery.received_on
+        from hand_out
+          join {charged} on request.id = hand_out.request_id
+          join delivery on delivery.id = hand_out.delivery_id
+        union all
+        select request.department_id, withdrawal.value, withdrawal.taken_on
+        from withdrawal join {charged} on request.id = withdrawal.request_id
+      ) given
+      join department on department.id = given.department_id
     where {period.covers()} group by department.id order by department.id
     """)
   if not person.is_buyer() { return Charges { departments, surplus: none } }

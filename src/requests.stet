@@ -70,11 +70,15 @@ data LineOf is Row { request_id: Int, line: Line }
 fn with_lines(edit tx: Tx, found: [Heading]) -> List<Request> {
   lines = tx.all<LineOf>("""
     select line.*, item.name as item,
-      coalesce(ordered.awaited, 0) as on_order, coalesce(ordered.received, 0) as received
+      coalesce(ordered.awaited, 0) as on_order,
+      coalesce(ordered.received, 0) + coalesce(taken.units, 0) as received
     from request_line line join item on item.id = line.item_id
       cross join lateral (
         select sum(awaited)::bigint as awaited, sum(received)::bigint as received from share
         where request_id = line.request_id and item_id = line.item_id) ordered
+      cross join lateral (
+        select sum(units)::bigint as units from withdrawal
+        where request_id = line.request_id and item_id = line.item_id) taken
     where line.request_id = any({found.map(heading => heading.id)}) order by line.item_id
     """)
 

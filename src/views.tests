@@ -60,6 +60,9 @@ pub fn Viewer.check_filters(self) {
   )
   @check_hand_outs("request_id={owner else 0}", arrived.filter(unit => unit.owner == owner))
   @check_hand_outs("department_id=2", arrived.filter(unit => @payer_of(unit) == 2))
+  for wanted in [true, false] {
+    @check_hand_outs("from_stock={wanted}", arrived.filter(unit => unit.from_stock == wanted))
+  }
 }
 
 // ## Requests
@@ -89,12 +92,6 @@ fn on_order(order: Order, request: Request, item_id: Int) -> Int {
     .sum(line => line.missing().count(owner => owner == request.id))
 }
 
-fn received(order: Order, request: Request, item_id: Int) -> Int {
-  order.lines
-    .filter(line => line.item_id == item_id)
-    .sum(line => line.owners[..line.received].count(owner => owner == request.id))
-}
-
 fn Viewer.check_requests(self) {
   expected = @requests().map(request => ShownRequest {
     id: request.id,
@@ -107,7 +104,9 @@ fn Viewer.check_requests(self) {
       quantity: line.quantity,
       unordered: line.unordered,
       on_order: @world.orders.sum(order => on_order(order, request, line.item_id)),
-      received: @world.orders.sum(order => received(order, request, line.item_id)),
+      received: @world.arrived.count(
+        unit => unit.item_id == line.item_id and unit.owner == request.id
+      ),
       dropped: line.dropped,
     }),
   })
@@ -180,13 +179,16 @@ data HandOut is Json {
   item_id: Int,
   units: Int,
   charge: Money,
+  from_stock: Bool,
 }
 
 // `units` are those that the query asks about.
 fn Viewer.check_hand_outs(self, query: Str, units: [Unit]) {
   var expected = List<HandOut>()
-  for same in units.chunks_by(unit => (unit.delivery_id, unit.item_id, unit.owner)) {
-    Unit { delivery_id, order_id, received_on, item_id, owner, .. } = same[0]
+  for same in units.chunks_by(
+    unit => (unit.delivery_id, unit.item_id, unit.owner, unit.from_stock)
+  ) {
+    Unit { delivery_id, order_id, received_on, item_id, owner, from_stock, .. } = same[0]
     request = @world.requests[(owner else continue) - 1]
     if not @world.can_see(@person_id, request) { continue }
     expected.push(HandOut {
@@ -201,6 +203,7 @@ fn Viewer.check_hand_outs(self, query: Str, units: [Unit]) {
       item_id,
       units: same.size,
       charge: price_of(same),
+      from_stock,
     })
   }
 
