@@ -100,8 +100,15 @@ fn list_hand_outs(
 
 data Charge is Json, Row { department_id: Int, department: Text, total: Money }
 
-// Only buyers are shown what the surplus cost.
-data Charges is Json { departments: List<Charge>, surplus: Money? }
+// Only buyers are shown what the surplus cost, and the value that left stock in each way.
+data Charges is Json {
+  departments: List<Charge>,
+  surplus: Money? = none,
+  from_stock: Money? = none,
+  written_off: Money? = none,
+}
+
+data Withdrawn is Row { from_stock: Money, written_off: Money }
 
 fn show_charges(person: Person, edit tx: Tx, period: Period) -> Charges {
   claim if person.role == :staff { fails }
@@ -109,6 +116,8 @@ fn show_charges(person: Person, edit tx: Tx, period: Period) -> Charges {
   // An order's price, less the surplus and one's own charges, is what the others were charged.
   claim if succeeds {
     (result.surplus is not none) == (person.role is :buyer | :admin)
+      and (result.from_stock is not none) == (person.role is :buyer | :admin)
+      and (result.written_off is not none) == (person.role is :buyer | :admin)
   }
 
   charged = access.charged_requests(person)
@@ -127,14 +136,20 @@ fn show_charges(person: Person, edit tx: Tx, period: Period) -> Charges {
       join department on department.id = given.department_id
     where {period.covers()} group by department.id order by department.id
     """)
-  if not person.is_buyer() { return Charges { departments, surplus: none } }
+  if not person.is_buyer() { return Charges { departments } }
 
   surplus = row.required(tx.one<Money>("""
     select coalesce(sum(line.surplus_charge), 0)
     from delivery_line line join delivery on delivery.id = line.delivery_id where {period.covers()}
     """))
 
-  Charges { departments, surplus }
+  Withdrawn { from_stock, written_off } = row.required(tx.one<Withdrawn>("""
+    select coalesce(sum(value) filter (where request_id is not null), 0) as from_stock,
+      coalesce(sum(value) filter (where write_off_id is not null), 0) as written_off
+    from (select *, taken_on as received_on from withdrawal) taken where {period.covers()}
+    """))
+
+  Charges { departments, surplus, from_stock, written_off }
 }
 
 // ## Waiting

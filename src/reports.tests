@@ -1,7 +1,8 @@
 import keys { KeyChecks }
 import server/scenarios { TestClient, day, move_clock }
 import ./helpers {
-  Office, admin, approved, ask, deliver, open_office, order_now, test_keys, with_server,
+  Office, admin, approved, ask, deliver, open_office, open_with_five_in_stock, order_now, test_keys,
+  with_server, write_off,
 }
 
 with scenarios
@@ -57,6 +58,50 @@ test "departments are charged as units arrive, and not for surplus" {
     ann_id = office.ann.get("/me").int_at("id")
     expect admin().patch("/accounts/{ann_id}", `{"department_id":2}`).status() == 200
     expect charges(office.max, "") == ([("Biology", 17.50)], none)
+  })
+}
+
+fn left_stock(person: TestClient, query: Str) -> (Money?, Money?) {
+  shown = json.decode<Charges>(person.get("/charges{query}").body)
+  (shown.from_stock, shown.written_off)
+}
+
+test "a department is charged for what it takes from stock, and only buyers see stock's totals" {
+  with_server(() => {
+    Office { bob, max, bea, pens, .. } = open_with_five_in_stock()
+    _ = approved(bob, "2027-03-03", [(pens, 3)])
+    expect charges(bea, "") == ([("Art", 17.50), ("Biology", 7.50)], 12.50)
+    expect left_stock(bea, "") == (7.50, 0) and left_stock(admin(), "") == (7.50, 0)
+    expect charges(max, "") == ([("Biology", 7.50)], none) and left_stock(max, "") == (none, none)
+  })
+}
+
+test "what's written off is charged to no department, and fills no request" {
+  with_server(() => {
+    Office { bob, bea, pens, .. } = open_with_five_in_stock()
+    expect write_off(bea, pens, 2, "Dried out").json_at("value") == "5.00"
+    _ = approved(bob, "2027-03-31", [(pens, 4)])
+    expect hand_outs(bob, "") == ["bob: 3 Pens for 7.50"]
+    expect bob.get("/waiting").int_at("items.0.units") == 1
+    expect charges(bea, "") == ([("Art", 17.50), ("Biology", 7.50)], 12.50)
+    expect left_stock(bea, "") == (7.50, 5)
+  })
+}
+
+test "stock counts on the day that it leaves, so a past day's figures don't change" {
+  with_server(() => {
+    Office { bob, bea, pens, .. } = open_with_five_in_stock()
+    move_clock(day)
+    _ = approved(bob, "2027-03-31", [(pens, 3)])
+    move_clock(day)
+    expect write_off(bea, pens, 1).status() == 201
+
+    [first, second, third] =
+      [1, 2, 3].map(n => "?from=2027-03-0{n}&to=2027-03-0{n}") else panic("there are three")
+    expect charges(bea, first) == ([("Art", 17.50)], 12.50) and left_stock(bea, first) == (0, 0)
+    expect charges(bea, second) == ([("Biology", 7.50)], 0) and left_stock(bea, second) == (7.50, 0)
+    expect charges(bea, third) == ([], 0) and left_stock(bea, third) == (0, 2.50)
+    expect hand_outs(bob, first).is_empty() and hand_outs(bob, second) == ["bob: 3 Pens for 7.50"]
   })
 }
 

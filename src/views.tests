@@ -3,7 +3,7 @@ import json { Json }
 import time { Date }
 import server/scenarios { TestClient }
 import ./amounts { Money }
-import ./model { Model, Order, Request, Unit, cost, days_after }
+import ./model { Model, Order, Request, Unit, WriteOff, cost, days_after }
 
 data Listed<T> { items: List<T>, next: Text? }
 Listed<T: Json> is Json
@@ -36,7 +36,7 @@ pub fn Viewer.check_lists(self) {
   @check_requests()
   @check_waiting()
   @check_hand_outs("", @world.arrived)
-  @check_charges("", @world.arrived)
+  @check_charges("", @world.arrived, @world.write_offs)
 }
 
 // Tries each filter with the values of a unit that was handed out partway through the history.
@@ -46,12 +46,14 @@ pub fn Viewer.check_filters(self) {
   middle = handed_out.get(handed_out.size / 2) else return
   Unit { delivery_id, received_on, owner, .. } = middle
 
-  for (query, units) in [
-    ("from={received_on}", arrived.filter(unit => unit.received_on >= received_on)),
-    ("to={received_on}", arrived.filter(unit => unit.received_on <= received_on)),
+  for (query, first, last) in [
+    ("from={received_on}", received_on, @world.today),
+    ("to={received_on}", arrived[0].received_on, received_on),
   ] {
+    units = arrived.filter(unit => first <= unit.received_on <= last)
+    write_offs = @world.write_offs.filter(each => first <= each.written_off_on <= last)
     @check_hand_outs(query, units)
-    @check_charges(query, units)
+    @check_charges(query, units, write_offs)
   }
 
   @check_hand_outs(
@@ -220,9 +222,15 @@ fn price_of(units: [Unit]) -> Money { Money.units(units.sum(unit => unit.price))
 fn Viewer.payer_of(self, unit: Unit) -> Int? { @world.requests[(try unit.owner) - 1].department_id }
 
 data Charge { department_id: Int, total: Money }
-data Charges is Json { departments: List<Charge>, surplus: Money? = none }
 
-fn Viewer.check_charges(self, query: Str, units: [Unit]) {
+data Charges is Json {
+  departments: List<Charge>,
+  surplus: Money? = none,
+  from_stock: Money? = none,
+  written_off: Money? = none,
+}
+
+fn Viewer.check_charges(self, query: Str, units: [Unit], write_offs: [WriteOff]) {
   person = @world.people[@person_id - 1]
   reply = @client.get("/charges?{query}")
   if person.role == :staff {
@@ -240,6 +248,8 @@ fn Viewer.check_charges(self, query: Str, units: [Unit]) {
 
   if @is_buyer() {
     expected.surplus = price_of(units.filter(unit => unit.owner is none))
+    expected.from_stock = price_of(units.filter(unit => unit.from_stock))
+    expected.written_off = price_of(write_offs.flat_map(each => each.units))
   }
 
   expect json.decode<Charges>(reply.body) == expected
