@@ -3,8 +3,8 @@ import sql
 import server/scenarios
 import server/test_db
 import ./helpers {
-  Office, admin, approved, ask, deliver, open_office, open_with_seven_ordered, order_now, test_keys,
-  with_server, write_off,
+  Office, admin, approved, ask, deliver, in_stock, open_office, open_with_seven_ordered, order_now,
+  test_keys, with_server, write_off,
 }
 import ./main
 
@@ -171,5 +171,51 @@ test "the database refuses to lose stock or change its price" {
       with undone as (delete from withdrawal) update lot set units = 4, value = 10, earlier_units = 7
       """)
       .contains("withdrawals_are_kept")
+  })
+}
+
+test "the database refuses to leave a request in the pool, or buy for it, while there's stock" {
+  with_server(() => {
+    Office { bob, bea, pens, .. } = open_with_seven_ordered()
+    expect approved(bob, "2027-03-03", [(pens, 4)]) == 2  // This goes on order 2.
+    expect approved(bob, "2027-03-31", [(pens, 1)]) == 3
+    expect ask(bob, "2027-03-31", [(pens, 1)]).int_at("id") == 4
+    expect deliver(bea, 1, "A", [(pens, 7)]).status() == 201
+
+    expect objection("""
+      with counted as (update order_line set received = 8 where order_id = 1),
+        noted as (
+          insert into delivery (order_id, reference, received_by, received_on)
+          values (1, 'B', 1, '2027-03-01') returning id),
+        lined as (insert into delivery_line select id, 1, 1, 1, 1, 2.50 from noted)
+      insert into lot select id, 1, 1, 2.50, 7, 12, 30 from noted
+      """)
+      .contains("new_stock_fills_the_pool")
+
+    expect deliver(bea, 1, "B", [(pens, 5)]).status() == 201 and in_stock() == ["4 Pens 10.00"]
+    expect objection("update request set status = 'approved', decided_by = 1 where id = 4")
+      .contains("approval_takes_stock")
+    expect objection("""
+      with ended as (update share set awaited = 0 where request_id = 2)
+      update request_line set unordered = 4 where request_id = 2
+      """)
+      .contains("returned_units_take_stock")
+
+    expect objection("""
+      with decided as (update request set status = 'approved', decided_by = 1 where id = 4),
+        asked as (update request_line set unordered = 0 where request_id = 4),
+        line as (update order_line set surplus = surplus - 1 where order_id = 2)
+      insert into share (order_id, item_id, request_id, first_unit, units, awaited)
+      values (2, 1, 4, 4, 1, 1)
+      """)
+      .contains("stock_is_used_before_buying")
+
+    expect objection("""
+      with asked as (update request_line set unordered = 0 where request_id = 4),
+        cut as (update lot set units = 3, value = 7.50, earlier_units = 9 returning delivery_id)
+      insert into withdrawal (delivery_id, item_id, request_id, units, value, taken_on)
+      select delivery_id, 1, 4, 1, 2.50, '2027-03-01' from cut
+      """)
+      .contains("only_approved_is_filled")
   })
 }
