@@ -3,8 +3,8 @@ import sql
 import server/scenarios
 import server/test_db
 import ./helpers {
-  Office, admin, approved, ask, deliver, in_stock, open_office, open_with_seven_ordered, order_now,
-  test_keys, with_server, write_off,
+  Office, admin, approved, ask, deliver, in_stock, listed, open_office, open_with_seven_ordered,
+  order_now, test_keys, with_server, write_off,
 }
 import ./main
 
@@ -217,5 +217,53 @@ test "the database refuses to leave a request in the pool, or buy for it, while 
       select delivery_id, 1, 4, 1, 2.50, '2027-03-01' from cut
       """)
       .contains("only_approved_is_filled")
+  })
+}
+
+// Ann's 7 pens were ordered and 9 came, and Bob's request for 1 was approved.
+const before_stock: List<Sql> = [
+  """
+    with named as (insert into department (name) values ('Art'), ('Biology')),
+      hired as (
+        insert into account (name, role, department_id)
+        values ('ann', 'staff', 1), ('bob', 'staff', 2)),
+      supplied as (insert into supplier (name, lead_days, minimum_order) values ('Acme', 5, 0)),
+      reviewed as (insert into review values (1, now())),
+      stocked as (
+        insert into item (supplier_id, name, case_size, case_price, is_available)
+        values (1, 'Pens', 12, 30, true)),
+      asked as (
+        insert into request (requester_id, department_id, need_by, note)
+        values (2, 1, '2027-03-31', ''), (3, 2, '2027-03-31', ''))
+    insert into request_line values (1, 1, 7, 7), (2, 1, 1, 1)
+    """,
+  "update request set status = 'approved', decided_by = 1",
+  """
+    with placed as (
+        insert into purchase_order (supplier_id, placed_on, expected_on)
+        values (1, '2027-02-20', '2027-02-25')),
+      ordered as (insert into order_line values (1, 1, 1, 12, 30, 5, 9)),
+      pooled as (update request_line set unordered = 0 where request_id = 1),
+      shared as (insert into share values (1, 1, 1, 0, 7, 0, 7)),
+      noted as (
+        insert into delivery (order_id, reference, received_by, received_on)
+        values (1, 'A', 1, '2027-02-25')),
+      lined as (insert into delivery_line values (1, 1, 1, 9, 2, 5))
+    insert into hand_out (delivery_id, order_id, item_id, request_id, units, charge)
+    values (1, 1, 1, 1, 7, 17.50)
+    """,
+]
+
+test "surplus that an older build recorded isn't stock, but the rest of its order is" {
+  older = Migrations.steps[..29]  // These come before create_lot.
+  test_db.run(main.main, older, inserts: before_stock, () => {
+    fields = ["id", "requester", "units", "charge", "from_stock"]
+    expect in_stock().is_empty() and listed(admin(), "/waiting", ["requester"]) == ["bob"]
+    expect admin().get("/charges").json_at("surplus") == "5.00"
+    expect listed(admin(), "/hand-outs", fields) == ["1 ann 7 17.50 false"]
+
+    expect deliver(admin(), 1, "B", [(1, 3)]).status() == 201
+    expect listed(admin(), "/hand-outs", fields) == ["1 ann 7 17.50 false", "2 bob 1 2.50 true"]
+    expect in_stock() == ["2 Pens 5.00"] and admin().get("/charges").json_at("surplus") == "12.50"
   })
 }
