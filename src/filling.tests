@@ -1,9 +1,13 @@
+import json { Json }
 import keys { KeyChecks }
-import server/scenarios { TestClient }
+import random
+import tasks
+import server/scenarios { TestClient, wait }
+import ./amounts { Money }
 import ./helpers {
   Office, act, admin, approved, ask, close_order, deliver, in_stock, listed, open_office,
   open_with_five_in_stock, open_with_seven_ordered, order_now, progress, received, set_minimum,
-  test_keys, with_server,
+  test_keys, with_server, write_off,
 }
 
 with scenarios
@@ -117,5 +121,90 @@ test "what's undecided, rejected, canceled or dropped takes no stock" {
     expect close_order(bea, 2, reorder: true).status() == 200
     expect close_order(bea, 3, reorder: false).status() == 200
     expect in_stock() == ["5 Pens 12.50"] and order_now(acme).status() == 409
+  })
+}
+
+// ## Calls that come at once
+
+data Counted is Json { units: Int, value: Money = 0, charge: Money = 0 }
+data Listed is Json { items: List<Counted> }
+
+// Adds up the units and the money in a list.
+fn totals(path: Str) -> (Int, Money) {
+  items = json.decode<Listed>(admin().get(path).body).items
+  cents = items.sum(each => each.value.units + each.charge.units)
+  (items.sum(each => each.units), Money.units(cents))
+}
+
+fn check_stock_adds_up(units: Int, value: Money) {
+  parts = ["/stock", "/hand-outs?from_stock=true", "/write-offs"].map(totals)
+  expect parts.sum(part => part.0) == units and parts.sum(part => part.1.units) == value.units
+}
+
+test "approvals and write-offs that come at once never take the same unit" {
+  with_server(() => {
+    Office { bob, max, bea, pens, .. } = open_with_five_in_stock()
+    ids = [2, 2, 2].map(units => ask(bob, "2027-03-31", [(pens, units)]).int_at("id"))
+    head_start = each(0ms, 1ms, 3ms, 10ms)
+    statuses = tasks.map_index(5, i => {
+      if i < 2 { return write_off(bea, pens, 2).status() }
+      wait(head_start)
+      act(max, "approve", ids[i - 2]).status()
+    })
+
+    expect statuses[..2].all(status => status is 201 | 409) and statuses[2..] == [200, 200, 200]
+    expect ids.sum(received) == 5 - 2 * statuses.count(status => status == 201)
+    expect in_stock().is_empty()
+    check_stock_adds_up(5, 12.50)
+  })
+}
+
+// Stock is 9 once Ann's order has come, and three requests want 2 each. Whichever call is first,
+// a request can only miss the stock by being ordered for before it has arrived.
+test "whatever races a delivery, nobody is left in the pool beside its surplus" {
+  set_time_limit(5m)
+  var rng = random.new(each(0..12))
+  delays = List.filled_by(5, _ => 500us * rng.below(8))
+  with_server(() => {
+    Office { ann, bob, max, bea, acme, pens, .. } = open_office()
+    set_minimum(acme, 0)
+    ids = [3, 2].map(units => {
+      id = approved(ann, "2027-03-31", [(pens, units)])
+      expect order_now(acme).status() == 201
+      id
+    })
+
+    (distant, urgent) = (ask(bob, "2027-03-31", [(pens, 2)]), ask(bob, "2027-03-03", [(pens, 2)]))
+    wanting = [ids[1], distant.int_at("id"), urgent.int_at("id")]
+    statuses = tasks.map_index(5, i => {
+      wait(delays[i])
+      reply = match i {
+        0 => deliver(bea, 1, "A", [(pens, 12)])
+        1 => close_order(bea, 2, reorder: true)
+        2 | 3 => act(max, "approve", wanting[i - 1])
+        else => write_off(bea, pens, 1)
+      }
+
+      reply.status()
+    })
+
+    expect statuses[..4] == [201, 200, 200, 200] and statuses[4] is 201 | 409
+    for id in wanting {
+      expect progress(id) == [0, 2 - received(id), 0] and received(id) is 0 | 2
+    }
+
+    check_stock_adds_up(9, 22.50)
+  })
+}
+
+test "an approval that's sent again after any fault takes stock once" {
+  set_time_limit(5m)
+  with_server(() => {
+    Office { bob, max, pens, .. } = open_with_five_in_stock()
+    id = ask(bob, "2027-03-03", [(pens, 7)]).int_at("id")
+    retrying = max.with_header("idempotency-key", "k")
+    _ = simulate(() => act(retrying, "approve", id))
+    expect act(retrying, "approve", id).status() == 200
+    expect from_stock(bob) == ["bob 5 12.50 1 1"] and progress(id) == [0, 2, 0]
   })
 }
