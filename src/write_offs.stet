@@ -28,7 +28,7 @@ fn write_off(buyer: Buyer, edit tx: Tx, new: NewWriteOff) -> Saved {
   found = tx.one<Int>("select id from item where id = {new.item_id}")
   item_id = error.check_field("item_id", found, "isn't an item")
 
-  var lots = stock.read_lots(edit tx, [item_id]).swap_remove(item_id) else []
+  var lots = stock.lock_lots(edit tx, [item_id]).swap_remove(item_id) else []
   parts = drawing.draw(edit lots, new.units).filter(part => part.units > 0)
   if parts.sum(part => part.units) < new.units {
     fail error.conflict("That's more than is in stock.", code: "more_than_in_stock")
