@@ -18,6 +18,10 @@ pub fn add_routes(edit router: http.Router<Credential>) {
 data Closing is Json { reorder: Bool }
 
 fn close(buyer: Buyer, edit tx: Tx, id: Int, closing: Closing) -> Saved {
+  // What goes back to the pool is offered stock before it can be ordered again.
+  claim if succeeds and closing.reorder { filling.fill_pools returned _ }
+  claim before reviews.review(_, _) { not closing.reorder or filling.fill_pools returned _ }
+
   orders.check_open(edit tx, id)
   supplier_id = row.required(
     tx.execute_one<Int>(

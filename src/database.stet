@@ -390,40 +390,16 @@ pub Migrations is db.Schema {
           or exists (select 1 from request where id = new.request_id and status = 'approved')
         """,
     ),
-    // These keep approved requests out of the pool while their item is in stock. One `always` rule
-    // would say the same, but then all requests for an item would take turns to commit.
-    db_rules.on_update(
-      "approval_takes_stock",
-      "request",
-      """
-        new.status <> 'approved' or not exists (
-          select 1 from request_line line where line.request_id = new.id and line.unordered > 0
-            and (select true from lot where item_id = line.item_id and units > 0 limit 1))
-        """,
-    ),
-    db_rules.on_insert(
-      "new_stock_fills_the_pool",
-      "lot",
-      """
-        not exists (select 1 from lot where item_id = new.item_id and units > 0) or not exists (
-          select 1 from request_line line where line.item_id = new.item_id and line.unordered > 0
-            and (select status from request where id = line.request_id) = 'approved')
-        """,
-    ),
-    db_rules.on_update(
-      "returned_units_take_stock",
-      "request_line",
-      """
-        new.unordered <= old.unordered
-          or not exists (select 1 from lot where item_id = new.item_id and units > 0)
-          or (select unordered from request_line
-            where request_id = new.request_id and item_id = new.item_id) = 0
-        """,
-    ),
+    // An older build would leave requests in the pool beside stock, and this would then refuse
+    // their supplier's order. A rule about the pool itself would make an item's requests take
+    // turns.
     db_rules.on_insert(
       "stock_is_used_before_buying",
-      "share",
-      "not exists (select 1 from lot where item_id = new.item_id and units > 0)",
-    ),
+      "order_line",
+      """
+        new.surplus = new.cases * new.case_size
+          or not exists (select 1 from lot where item_id = new.item_id and units > 0)
+        """,
+    ).block_rollback(),
   ]
 }

@@ -3,8 +3,8 @@ import sql
 import server/scenarios
 import server/test_db
 import ./helpers {
-  Office, admin, approved, ask, deliver, in_stock, listed, open_office, open_with_seven_ordered,
-  order_now, test_keys, with_server, write_off,
+  Office, admin, approved, ask, deliver, in_stock, listed, open_office, open_with_five_in_stock,
+  open_with_seven_ordered, order_now, test_keys, with_server, write_off,
 }
 import ./main
 
@@ -174,47 +174,27 @@ test "the database refuses to lose stock or change its price" {
   })
 }
 
-test "the database refuses to leave a request in the pool, or buy for it, while there's stock" {
+test "the database refuses to buy what's in stock, or to hand it out without approval" {
   with_server(() => {
-    Office { bob, bea, pens, .. } = open_with_seven_ordered()
-    expect approved(bob, "2027-03-03", [(pens, 4)]) == 2  // This goes on order 2.
-    expect approved(bob, "2027-03-31", [(pens, 1)]) == 3
-    expect ask(bob, "2027-03-31", [(pens, 1)]).int_at("id") == 4
-    expect deliver(bea, 1, "A", [(pens, 7)]).status() == 201
+    Office { bob, pens, .. } = open_with_five_in_stock()
+    expect ask(bob, "2027-03-31", [(pens, 1)]).int_at("id") == 2
 
     expect objection("""
-      with counted as (update order_line set received = 8 where order_id = 1),
-        noted as (
-          insert into delivery (order_id, reference, received_by, received_on)
-          values (1, 'B', 1, '2027-03-01') returning id),
-        lined as (insert into delivery_line select id, 1, 1, 1, 1, 2.50 from noted)
-      insert into lot select id, 1, 1, 2.50, 7, 12, 30 from noted
-      """)
-      .contains("new_stock_fills_the_pool")
-
-    expect deliver(bea, 1, "B", [(pens, 5)]).status() == 201 and in_stock() == ["4 Pens 10.00"]
-    expect objection("update request set status = 'approved', decided_by = 1 where id = 4")
-      .contains("approval_takes_stock")
-    expect objection("""
-      with ended as (update share set awaited = 0 where request_id = 2)
-      update request_line set unordered = 4 where request_id = 2
-      """)
-      .contains("returned_units_take_stock")
-
-    expect objection("""
-      with decided as (update request set status = 'approved', decided_by = 1 where id = 4),
-        asked as (update request_line set unordered = 0 where request_id = 4),
-        line as (update order_line set surplus = surplus - 1 where order_id = 2)
-      insert into share (order_id, item_id, request_id, first_unit, units, awaited)
-      values (2, 1, 4, 4, 1, 1)
+      with decided as (update request set status = 'approved', decided_by = 1 where id = 2),
+        asked as (update request_line set unordered = 0 where request_id = 2),
+        placed as (
+          insert into purchase_order (supplier_id, placed_on, expected_on)
+          values (1, '2027-03-01', '2027-03-06') returning id),
+        ordered as (insert into order_line select id, 1, 1, 12, 30, 11 from placed)
+      insert into share select id, 1, 2, 0, 1, 1 from placed
       """)
       .contains("stock_is_used_before_buying")
 
     expect objection("""
-      with asked as (update request_line set unordered = 0 where request_id = 4),
-        cut as (update lot set units = 3, value = 7.50, earlier_units = 9 returning delivery_id)
+      with asked as (update request_line set unordered = 0 where request_id = 2),
+        cut as (update lot set units = 4, value = 10, earlier_units = 8 returning delivery_id)
       insert into withdrawal (delivery_id, item_id, request_id, units, value, taken_on)
-      select delivery_id, 1, 4, 1, 2.50, '2027-03-01' from cut
+      select delivery_id, 1, 2, 1, 2.50, '2027-03-01' from cut
       """)
       .contains("only_approved_is_filled")
   })

@@ -20,6 +20,12 @@ pub fn add_routes(edit router: http.Router<Credential>) {
 data Case is Row { id: Int, requester_id: Int, department_id: Int, need_by: Date, status: Status }
 
 fn approve(person: Person, edit tx: Tx, id: Int) -> Saved {
+  // The request is offered stock before anything can be ordered for it.
+  claim if succeeds { filling.fill_request(request_id: id) returned _ }
+  claim before reviews.review_for_request(_, _, _) {
+    filling.fill_request(request_id: id) returned _
+  }
+
   case = decide(person, edit tx, id, :approved)
   filling.fill_request(edit tx, id, case.need_by)
   reviews.review_for_request(edit tx, id, case.need_by)

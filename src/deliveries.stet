@@ -34,6 +34,10 @@ data NewDelivery is Json { reference: Name, lines: NewLines }
 data Awaited is Row { item_id: Int, demand: Demand }
 
 fn receive(buyer: Buyer, edit tx: Tx, order_id: Int, new: NewDelivery) -> Saved {
+  // Surplus is offered to the pool, once all of it is in stock.
+  claim if succeeds { filling.fill_pools returned _ }
+  claim before receive_line(_, _, _, _, _) { filling.fill_pools never called }
+
   orders.check_open(edit tx, order_id)
   item_ids = new.lines.map(line => line.item_id)
   error.check(Set.of(item_ids).size == item_ids.size, "An item is listed twice.")

@@ -83,7 +83,17 @@ fn list_hand_outs(
       join item on item.id = given.item_id
     """
 
-  rows = rows.where("{period.covers()}")
+  // The second condition follows from the first, but Postgres can look it up by day.
+  if period.from is not none or period.to is not none {
+    rows = rows.where("""
+      {period.covers()} and delivery_id in (
+        select id from delivery where {period.covers()}
+        union
+        select delivery_id from (select delivery_id, taken_on as received_on from withdrawal) taken
+        where {period.covers()})
+      """)
+  }
+
   if filter.delivery_id is some(id) { rows = rows.where("delivery_id = {id}") }
   if filter.department_id is some(id) { rows = rows.where("department_id = {id}") }
   if filter.request_id is some(id) { rows = rows.where("request_id = {id}") }

@@ -6,24 +6,10 @@ be accounted for at the end. Set REQUESTS to try a larger pool.
 """
 import datetime
 import os
-import time
-from concurrent.futures import ThreadPoolExecutor
 
-from service import ADMIN, TODAY, add_person, call, serving
+from service import ADMIN, TODAY, add_person, at_once, call, serving, timed
 
-ITEMS, REQUESTS, LINES, CALLERS = 1000, int(os.environ.get("REQUESTS", 200)), 100, 8
-
-
-def timed(label, work):
-    began = time.monotonic()
-    result = work()
-    print(f"{label}: {time.monotonic() - began:.2f} s", flush=True)
-    return result
-
-
-def at_once(label, work, inputs):
-    with ThreadPoolExecutor(CALLERS) as callers:
-        return timed(label, lambda: list(callers.map(work, inputs)))
+ITEMS, REQUESTS, LINES = 1000, int(os.environ.get("REQUESTS", 200)), 100
 
 
 def run():
@@ -82,12 +68,12 @@ def run():
     assert charges["departments"][0]["total"] + charges["surplus"] == order["total"]
     assert not get("/waiting")["items"]
 
-    # Each of these approvals places an order, from the same pool.
+    # Each of these approvals places an order, from the same pool, for what stock lacks.
     urgent = at_once("submit urgent", lambda _: submit(0, days=2), range(24))
     at_once("approve urgent", approve, urgent)
     for request in urgent:
         lines = call(staff, "GET", f"/requests/{request}")["lines"]
-        assert all(line["on_order"] == 100_000 for line in lines)
+        assert all(line["on_order"] > 0 and line["on_order"] + line["received"] == 100_000 for line in lines)
 
     # Once they're canceled, closing their orders puts nothing back in the pool.
     at_once("cancel", lambda request: call(staff, "POST", f"/requests/{request}/cancel"), urgent)

@@ -1,5 +1,6 @@
 #!/usr/bin/env python3
-"""From its pool to its closing, an order takes work in proportion to its lines.
+"""From its pool to its closing, an order takes work in proportion to its lines. So does filling a
+pool from stock.
 
 Postgres plans a statement by statistics that it gathered earlier, if it has any, so they never know
 of the order that's being worked on. This counts the rows that it reads, which unlike a time doesn't
@@ -11,7 +12,8 @@ import time
 
 from service import ADMIN, add_person, call, serving
 
-TABLES = "item request request_line purchase_order order_line share delivery delivery_line hand_out".split()
+TABLES = """item request request_line purchase_order order_line share delivery delivery_line hand_out
+    lot withdrawal""".split()
 
 # Requests, items, and lines in each request.
 SHAPES = [(3000, 1, 1), (3000, 500, 1), (60, 500, 50)]
@@ -66,6 +68,35 @@ def follow_order(supplier):
     call(ADMIN, "POST", f"{path}/close", {"reorder": False})
 
 
+def deliver_surplus(supplier):
+    """Delivers 12,000 units of each of a supplier's items, which nobody has on order."""
+    rows = sql(f"""
+        with placed as (
+          insert into purchase_order (supplier_id, placed_on, expected_on)
+          values ({supplier}, current_date, current_date) returning id)
+        insert into order_line (order_id, item_id, cases, case_size, case_price, surplus)
+        select placed.id, item.id, 1000, 12, 30, 12000 from placed, item where supplier_id = {supplier}
+        returning order_id, item_id
+        """)
+    ordered = [row.split("|") for row in rows.split()]
+    lines = [{"item_id": int(item), "units": 12_000} for _, item in ordered]
+    return call(ADMIN, "POST", f"/orders/{ordered[0][0]}/deliveries", {"reference": "A", "lines": lines})
+
+
+def fill_by_delivery(supplier):
+    delivery = deliver_surplus(supplier)
+    for person in [ADMIN, staff]:
+        assert call(person, "GET", f"/hand-outs?delivery_id={delivery['id']}&from_stock=true")["items"]
+    call(ADMIN, "GET", "/charges")
+
+
+def fill_by_closing(supplier):
+    order = place_order(supplier)
+    deliver_surplus(supplier)
+    call(ADMIN, "POST", f"/orders/{order['id']}/close", {"reorder": True})
+    assert len(call(ADMIN, "GET", f"/stock?supplier_id={supplier}")["items"]) > 0
+
+
 def rows_read():
     """Call this with the servers stopped, since a connection reports its counts as it ends."""
     others = """
@@ -79,7 +110,7 @@ def rows_read():
     return int(sql("""
         select (select sum(idx_tup_read) from pg_stat_user_indexes)
           + (select coalesce(sum(seq_tup_read), 0) from pg_stat_user_tables
-              where relname in ('request_line', 'share', 'hand_out'))
+              where relname in ('request_line', 'share', 'hand_out', 'withdrawal'))
         """))
 
 
@@ -114,5 +145,10 @@ check(place_order, requests=2, items=1000, lines=100, has_statistics=False)
 for has_statistics in [False, True]:
     for shape in SHAPES:
         check(follow_order, *shape, has_statistics)
+
+# The first of these has statistics that say that nothing has ever left stock.
+for shape in SHAPES:
+    for work in [fill_by_delivery, fill_by_closing]:
+        check(work, *shape, has_statistics=True)
 
 assert not failures, failures

@@ -8,11 +8,13 @@ import subprocess
 import time
 import urllib.error
 import urllib.request
+from concurrent.futures import ThreadPoolExecutor
 from decimal import Decimal
 
 PORTS = [int(os.environ["PORT"]), int(os.environ["PORT"]) + 1]
 ADMIN = secrets.token_hex(16)
 TODAY = datetime.datetime.now(datetime.timezone.utc).date()
+CALLERS = 8
 
 
 def call(token, method, path, body=None):
@@ -27,6 +29,18 @@ def call(token, method, path, body=None):
             return json.load(reply, parse_float=Decimal)
     except urllib.error.HTTPError as refusal:
         raise SystemExit(f"{method} {path}: {refusal.code} {refusal.read().decode()}")
+
+
+def timed(label, work):
+    began = time.monotonic()
+    result = work()
+    print(f"{label}: {time.monotonic() - began:.2f} s", flush=True)
+    return result
+
+
+def at_once(label, work, inputs):
+    with ThreadPoolExecutor(CALLERS) as callers:
+        return timed(label, lambda: list(callers.map(work, inputs)))
 
 
 def wait_until_up(port):
