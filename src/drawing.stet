@@ -93,6 +93,14 @@ pub fn fill(edit lots: List<Lot>, demands: [Demand]) -> List<Filled> {
     }
   }
 
+  // No unit leaves while an older one stays.
+  claim lots.size == (old lots).size
+  claim every at in 0..lots.size {
+    every older in 0..at {
+      lots[at].rest.units == (old lots)[at].rest.units or lots[older].rest.units == 0
+    }
+  }
+
   // What's handed out and charged is just what stock has lost.
   claim units_in(lots) + result.sum(filled => units_of(filled.parts)) == units_in(old lots)
   claim cents_in(lots) + result.sum(filled => cents_of(filled.parts)) == cents_in(old lots)

@@ -349,6 +349,22 @@ test "a minimum is made up by what's available, however the order comes to be pl
   run_history(steps)
 }
 
+// The newest order has spare paper and ink, and three requests then want more than that of both.
+test "a delivery's surplus of each item goes by date, and then to the earlier request" {
+  set_time_limit(10m)
+  run_history([
+    :request(by: 2, item: 3, other_item: none, units: 1, days_ahead: 15, is_approved: true),
+    :order_early(supplier: 1),
+    :request(by: 2, item: 2, other_item: 3, units: 4, days_ahead: 12, is_approved: true),
+    :request(by: 4, item: 2, other_item: 3, units: 5, days_ahead: 12, is_approved: true),
+    :request(by: 4, item: 3, other_item: 2, units: 1, days_ahead: each(9, 15), is_approved: true),
+    :receive_rest(order: 0),
+    :pass_days(7),
+    :receive_rest(order: 0),
+    :write_off(by: 6, item: 2, units: 1),
+  ])
+}
+
 // Favors requests and short deliveries, so that pools fill up, dates tie and orders overlap.
 fn busy_step(edit rng: random.Rng) -> Step {
   (item, other_item) = (rng.between(1, 5), rng.between(1, 5))
