@@ -4,9 +4,6 @@
 None.
 
 ## What must always hold
-The stock ticket is unfinished, so don't deploy this. Surplus enters stock and is listed, but filling,
-write-offs, their charges and rules 10 to 12 aren't built yet.
-
 1. Every order is for whole cases and meets the supplier's minimum, and each of its units is either
    somebody's or marked as surplus.
 2. My approved request is never held for pooling past its last safe ordering day.
@@ -80,7 +77,7 @@ write-offs, their charges and rules 10 to 12 aren't built yet.
 - Rule 6 allows what a department can infer from pooling: gaps in the numbers of requests, orders
   and deliveries, an item that's ordered early for someone else, a short delivery that passes it
   over, a cent of rounding that depends on how many units came before its own, and that there was
-  stock.
+  stock. A hand-out from stock also shows its delivery, its order and that order's price.
 - Admins are trusted to keep rule 6. One can make a token for a manager, and act in their name.
 - A change of role, or the end of a token, also applies to calls that are still being sent.
 - The first admin signs in with ADMIN_TOKEN, and no route can change that account.

@@ -6,7 +6,8 @@ case, and traces deliveries back to the people who asked.
 Staff submit requests, and their managers approve them. Approved lines wait in their supplier's pool
 for more demand. On an item's first *last safe day* (a need-by date, less the supplier's lead time)
 the service orders that item for everyone who wants it. Each delivery is then shared out by need-by
-date, and charged to the departments that got it. NOTES.md has the finer rules and the open questions.
+date, and charged to the departments that got it. What's left over is kept as stock, which fills
+approved requests before anything more is bought. NOTES.md has the finer rules and the open questions.
 
 ## Running it
 
@@ -19,6 +20,10 @@ It needs Postgres 14 or later. With no `DATABASE_URL`, this starts a development
 For real use, build it with `stet release`, and run that with `DATABASE_URL` and `ADMIN_TOKEN`. It
 listens on `HOST` and `PORT` (127.0.0.1:8080), and `HOSTS` lists the names that it answers to. Any
 number of copies can share a database.
+
+Before you start this in place of a build that doesn't fill requests from stock, stop every copy of
+that one. It would leave requests in the pool beside stock, and the database would then refuse to
+order for them. It won't start again once this build has run.
 
 Once it's ready, this takes a request from start to end:
 
@@ -64,9 +69,12 @@ department's too, and buyers all of them. An admin can do whatever a buyer can.
 | `GET /orders/:id/items/:item_id/cases` | Buyer | |
 | `GET`, `POST /orders/:id/deliveries` | Buyer | `reference`, `lines` of `item_id` and `units` |
 | `POST /orders/:id/close` | Buyer | `reorder`: whether what's missing goes back to the pool |
-| `GET /hand-outs` | Everyone | `delivery_id`, `department_id`, `request_id`, `from`, `to` |
+| `GET /hand-outs` | Everyone | `delivery_id`, `department_id`, `request_id`, `from_stock`, `from`, `to` |
 | `GET /charges` | Manager, buyer | `from`, `to` |
 | `GET /waiting` | Everyone | |
+| `GET /stock` | Buyer | `supplier_id` |
+| `POST /write-offs` | Buyer | `item_id`, `units`, `reason` |
+| `GET /write-offs` | Buyer | `item_id` |
 | `GET /healthz` | No sign-in | |
 
 A list has up to 100 `items`, or `limit`. For more, pass its `next` as `after`. An error has an
@@ -81,6 +89,10 @@ once, except that asking for a token always makes a new one.
   isn't `É`, and a no-break space isn't a space.
 - If a supplier has no available item at all, an order's minimum is made up with whichever of the
   order's discontinued items costs least to add. So two pens can still become 100 cases.
+- Surplus that hasn't arrived isn't stock, so an item can be bought again while spare units of it are
+  on their way.
+- Surplus that was delivered before the service kept stock isn't stock either, since it may be long
+  gone. It still counts as `surplus` in `/charges`.
 
 ## What's checked
 
@@ -104,16 +116,26 @@ once, except that asking for a token always makes a new one.
   for them, counting from case 1.
 - Each charge is within a cent of its units' exact price, and a delivery's charges add up to the
   price of all that has come, less that of what came before, each rounded down to the cent.
+- A draw on an item's stock takes all that's wanted, or all that there is. Each unit is priced by its
+  place in its order line's running total, so each part is within a cent of its exact price.
+- When stock fills a pool, nobody is left waiting while there's any, and nobody gets more than
+  they're waiting for. Nobody gets a unit while someone with an earlier date, or an earlier request
+  for the same date, goes without.
+- In a draw or a fill, no unit leaves while an older one stays, and the units and cents that are
+  taken are just those that stock loses. Each request's own charge in a fill is only tested.
+- An approval, and closing an order to reorder, call the fill before they review the pool. A delivery
+  calls it after its last line. Which requests and items it then covers is only tested.
 - An approval or a rejection is saved only for a request that was read as undecided, by its
   department's manager or an admin, and never by its requester.
-- Only buyers and admins pass the test for a buyer's route, or get the cost of surplus in
-  `/charges` or the ids in `/hand-outs`, and only admins pass the test for an admin's. Staff are
-  refused `/charges`. The two functions that pick a caller's requests always give staff and managers
-  their role's filter.
+- Only buyers and admins pass the test for a buyer's route, or get `surplus`, `from_stock` and
+  `written_off` in `/charges` or the ids in `/hand-outs`, and only admins pass the test for an
+  admin's. Staff are refused `/charges`. The two functions that pick a caller's requests always give
+  staff and managers their role's filter.
 
 **The proofs stop at the SQL.** They take it that those functions are given the right rows, with each
-item and request once, and that their answers are saved. They don't say that a filter picks the
-right rows, or that a route uses it. So it isn't proved that departments are kept apart.
+item and request once and stock oldest first, and that their answers are saved. They don't say that a
+filter picks the right rows, or that a route uses it. So it isn't proved that departments are kept
+apart.
 
 **Checked by the database at every commit:**
 - An order's cases equal its assigned units plus its surplus, and a new order meets the minimum. Its
@@ -122,7 +144,10 @@ right rows, or that a route uses it. So it isn't proved that departments are kep
 - A request's units are all unordered, on order, received or dropped, and its lines aren't deleted.
 - A request starts undecided, and is decided once, by its department's manager or an admin who isn't
   its requester. This goes by account, and an admin can make a token for anyone's.
-- Only approved requests are ordered for, and a canceled one stays canceled.
+- Only approved requests are ordered for or given stock, and a canceled one stays canceled.
+- A new order has nobody's units of an item that's in stock.
+- A new delivery's surplus becomes stock. What's left of it, what was handed out and what was written
+  off add up to it, in units and to the cent, and what has left stock is never edited or deleted.
 - A delivery's units and charges add up, a new one's reference isn't the same as another on its
   order, and a hand-out is never edited.
 - Every supplier has a time for its next review.
@@ -130,24 +155,28 @@ right rows, or that a route uses it. So it isn't proved that departments are kep
 **Only tested:**
 - Reading and saving the right rows, reviewing the pools in time, and what each person is shown.
   history.tests runs generated histories on the server and on a plain model, and compares their
-  refusals, requests, orders, cases, hand-outs, charges and waiting lists. The histories have two
-  suppliers, changes of price, case size, availability, minimum and lead time, retyped delivery
-  notes, and people who move.
+  refusals, requests, orders, cases, hand-outs, charges, waiting lists, stock and write-offs. The
+  histories have two suppliers, changes of price, case size, availability, minimum and lead time,
+  retyped delivery notes, and people who move.
+- That no approved request is left in the pool while its item is in stock, and that a write-off of
+  more than there is gets refused.
 - That no reply, refusal, total or page gives staff or a manager another department's requests or
   charges. privacy.tests compares what they're sent in worlds that differ in what the other
   department did. NOTES.md says what they can still infer. How long a reply takes isn't tested.
 - When a cancel is accepted. Each history checks that nothing is ordered after one was tried.
 - Who may call each route, even if they lose their role or token during the call.
 - Races, retries and crashes.
-- That an order takes work in proportion to its lines. test/order_work.py counts the rows that
-  Postgres reads, and needs `psql`.
+- That an order or a fill takes work in proportion to its lines. test/order_work.py counts the rows
+  that Postgres reads, and needs `psql`.
 
-**Size.** On four cores, an order of 20,000 request lines took 4 s, and one of 100,000 took 19 s, of
+**Size.** On four cores, an order of 20,000 request lines took 4 s, and one of 100,000 took 21 s, of
 the 30 s that a call may take. Beside 300 other suppliers' orders, the larger one used up Postgres's
-default `max_pred_locks_per_transaction`, so some of them failed and were tried again.
+default `max_pred_locks_per_transaction`, so some of them failed and were tried again. Filling 50,000
+lines from stock took 11 s in a delivery, and 16 s in closing an order.
 
 ## The code
 
-In src/, pooling, packing and sharing are the pure rules, and tracing proves that they fit together.
-ordering and reviews save what they decide, access says who may see what, and database has the
-tables. The other modules are routes. When a rule changes, change model.tests or views.tests with it.
+In src/, pooling, packing, sharing and drawing are the pure rules, and tracing proves that the first
+three fit together. ordering, reviews, filling and stock save what they decide, access says who may
+see what, and database has the tables. The other modules are routes. When a rule changes, change
+model.tests or views.tests with it.
