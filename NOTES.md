@@ -1,7 +1,8 @@
 # Notes
 
 ## Open questions about the spec
-None.
+- May an overdue request be sent the date that it already has? That date "is accepted too", but a
+  date before today gets 400. For now it gets 400.
 
 ## What must always hold
 1. Every order is for whole cases and meets the supplier's minimum, and each of its units is either
@@ -23,12 +24,16 @@ None.
     even when calls come at once.
 12. Stock's value, its charges to departments and its write-offs add up, to the cent, to the cost of
     all that entered stock.
+13. Changing my date never changes what I asked for, who approved it, or what my department has
+    already been charged.
+14. A change of date that's refused changes nothing.
 
 ## Other rules
 - Days are calendar days in UTC. A need-by date can't be in the past, but may be too soon to meet.
 - An order is placed as its last safe day begins, or when the service next starts if it was down.
 - What's approved on or after its last safe day is ordered at once, so each such approval can cause
-  an order of the supplier's minimum. So can a longer lead time, or closing an order to reorder.
+  an order of the supplier's minimum. So can a longer lead time, closing an order to reorder, or
+  giving an approved request an earlier date.
 - A supplier's other items keep waiting, unless the order is under the minimum. They then join it,
   soonest needed first. Of two items that are needed as soon, the one that was in the catalog first
   joins.
@@ -56,7 +61,8 @@ None.
   so a supplier's lead time should allow for that.
 - A short delivery serves only the requests whose units are in its own order.
 - Of two requests with the same need-by date, the one that was submitted first is served first.
-- Cases are numbered in the order that they're handed out, so the first to arrive is case 1.
+- Cases are numbered in the order that they're handed out, so the first to arrive is case 1. A change
+  of date rearranges the units that are still to come, but not those that came or a closed order's.
 - An order keeps the case sizes and prices of the day it was placed. Money is in one currency.
 - Units are charged when they're handed out, to the department that the requester was in when they
   asked.
@@ -69,6 +75,11 @@ None.
 - A request can be canceled once, while any of it is unordered or on order. That drops what's
   unordered. What's on order stays on the waiting list, is handed out in its turn and is charged, and
   is dropped if its order is closed.
+- A request's need-by date can be changed while it's undecided or approved, and any of it is
+  unordered or on order. It needs no new approval, even if the approver has since moved or lost their
+  role. Otherwise the answer is 409 `nothing_to_change`, even for a date that has passed.
+- Each delivery goes by the dates as they are when it's recorded, so a request can gain or lose its
+  turn in an order that's already placed. Earlier hand-outs stand, and show the new date.
 - An item that's no longer available can't be asked for, but earlier requests for it are still
   ordered unless they're canceled.
 - The waiting list has approved requests' missing units, and not requests that await a decision.
