@@ -401,5 +401,27 @@ pub Migrations is db.Schema {
           or not exists (select 1 from lot where item_id = new.item_id and units > 0)
         """,
     ).block_rollback(),
+    // An approved request's date can change, whatever has become of its approver.
+    db_rules.on_update(
+      "decision_is_final_but_for_its_date",
+      "request",
+      """
+        old.status = 'submitted' or (old.status = 'approved' and new.status in ('approved', 'canceled')
+          and (new.requester_id, new.department_id, new.note, new.submitted_at, new.decided_by, new.decided_at)
+            is not distinct from
+            (old.requester_id, old.department_id, old.note, old.submitted_at, old.decided_by, old.decided_at))
+        """,
+    ),
+    db_rules.on_update(
+      "decided_by_its_manager_of_the_time",
+      "request",
+      """
+        old.status <> 'submitted' or new.status not in ('approved', 'rejected') or exists (
+          select 1 from account where id = new.decided_by
+            and (role = 'admin' or (role = 'manager' and department_id = new.department_id)))
+        """,
+    ),
+    db_rules.drop("decision_is_final"),
+    db_rules.drop("decided_by_its_manager"),
   ]
 }

@@ -3,8 +3,8 @@ import sql
 import server/scenarios
 import server/test_db
 import ./helpers {
-  Office, admin, approved, ask, deliver, in_stock, listed, open_office, open_with_five_in_stock,
-  open_with_seven_ordered, order_now, test_keys, with_server, write_off,
+  Office, act, admin, approved, ask, deliver, in_stock, listed, open_office,
+  open_with_five_in_stock, open_with_seven_ordered, order_now, test_keys, with_server, write_off,
 }
 import ./main
 
@@ -104,6 +104,32 @@ test "the database refuses to skip an approval, forget a request or rewrite a ch
       values (1, ' a', 1, '2027-03-01')
       """)
       == "it already exists"
+  })
+}
+
+test "the database lets an approved request's date change, and nothing else about it" {
+  with_server(() => {
+    Office { ann, meg, pens, .. } = open_office()
+    for action in ["approve", "reject", "cancel"] {
+      expect act(meg, action, ask(ann, "2027-03-25", [(pens, 1)]).int_at("id")).status() == 200
+    }
+
+    expect admin().patch("/accounts/3", `{"role":"staff"}`).status() == 200  // That's Meg.
+    expect objection("update request set need_by = '2027-03-20' where id = 1") == "none"
+
+    refused: List<sql.Statement> = [
+      "update request set need_by = '2027-03-20' where id = 2",
+      "update request set need_by = '2027-03-20' where id = 3",
+      "update request set status = 'rejected' where id = 1",
+      "update request set decided_by = 1 where id = 1",
+      "update request set decided_at = null where id = 1",
+      "update request set requester_id = 4 where id = 1",
+      "update request set department_id = 2 where id = 1",
+      "update request set note = 'Red' where id = 1",
+      "update request set submitted_at = '2027-02-01' where id = 1",
+    ]
+
+    for change in refused { expect objection(change).contains("decision_is_final") }
   })
 }
 
