@@ -64,6 +64,7 @@ department's too, and buyers all of them. An admin can do whatever a buyer can.
 | `GET /requests`, `/requests/:id` | Everyone | `status`: `submitted`, `approved`, `rejected` or `canceled` |
 | `POST /requests/:id/approve`, `/reject` | Its department's manager, or an admin | |
 | `POST /requests/:id/cancel` | Whoever can see it | |
+| `PATCH /requests/:id` | Whoever can see it | `need_by` |
 | `POST /suppliers/:id/orders` | Buyer | Orders the whole pool now |
 | `GET /orders`, `/orders/:id` | Buyer | `supplier_id`, `status`: `open`, `delivered` or `closed` |
 | `GET /orders/:id/items/:item_id/cases` | Buyer | |

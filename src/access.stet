@@ -143,7 +143,7 @@ pub type Requests {}
 
 Requests is tables.Shared {
   name = "request"
-  fixed = ["requester_id", "department_id", "need_by"]
+  fixed = ["requester_id", "department_id"]
 }
 
 pub fn own_requests(person: Person) -> sql.Writable<Requests, sql.Everyone> {

@@ -5,7 +5,7 @@ import server/request_search
 import server/scenarios { served_routes, wait }
 import ./helpers {
   Office, approved, open_office, act, add_department, add_item, add_person, add_supplier, admin,
-  ask, close_order, deliver, order_now, test_keys, with_server, write_off,
+  ask, close_order, deliver, order_now, reschedule, test_keys, with_server, write_off,
 }
 
 with scenarios
@@ -22,6 +22,9 @@ fn set_up_department(name: Str) -> Customer {
   item = add_item(supplier, "Pens", 2, 30)
   retired = `{"name":"Ink","case_size":1,"case_price":1,"is_available":false}`
   expect buyer.post("/suppliers/{supplier}/items", retired).status() == 201
+
+  moved = ask(staff, "2027-03-20", [(item, 3)]).int_at("id")
+  expect reschedule(staff, moved, "2027-03-21").status() == 200
 
   for is_closed in [true, false] {
     expect act(manager, "approve", ask(staff, "2027-03-20", [(item, 3)]).int_at("id")).status()
@@ -111,6 +114,12 @@ const writes: List<Write> = [
     path: "/requests",
     body: `{"need_by":"2027-03-25","lines":[{"item_id":1,"quantity":1}]}`,
     refusal: none,
+  },
+  Write {
+    route: "PATCH /requests/:id",
+    path: "/requests/2",
+    body: `{"need_by":"2027-03-26"}`,
+    refusal: 404,
   },
   Write { route: "POST /requests/:id/approve", path: "/requests/2/approve", refusal: 404 },
   Write { route: "POST /requests/:id/reject", path: "/requests/3/reject", refusal: 404 },

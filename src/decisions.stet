@@ -73,7 +73,7 @@ fn cancel(person: Person, edit tx: Tx, id: Int) -> Saved {
     fail error.conflict("It has already been canceled.", code: "nothing_to_cancel")
   }
 
-  if request.lines.all(line => line.unordered == 0 and line.on_order == 0) {
+  if not request.is_outstanding() {
     fail error.conflict(
       "None of it is waiting to be ordered or is on order.",
       code: "nothing_to_cancel",

@@ -89,6 +89,10 @@ pub fn act(person: TestClient, action: Str, request_id: Int) -> Reply {
   person.post("/requests/{request_id}/{action}", "")
 }
 
+pub fn reschedule(person: TestClient, request_id: Int, need_by: Str) -> Reply {
+  person.patch("/requests/{request_id}", json.object().put("need_by", need_by).finish())
+}
+
 // Submits a request that the admin then approves, and returns its id.
 pub fn approved(person: TestClient, need_by: Str, lines: [(Int, Int)]) -> Int {
   id = ask(person, need_by, lines).int_at("id")

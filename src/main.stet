@@ -20,6 +20,7 @@ import ./items
 import ./orders
 import ./reports
 import ./requests
+import ./rescheduling
 import ./reviews
 import ./stock
 import ./suppliers
@@ -33,6 +34,7 @@ fn add_routes(edit router: http.Router<Credential>) {
   items.add_routes(edit router)
   requests.add_routes(edit router)
   decisions.add_routes(edit router)
+  rescheduling.add_routes(edit router)
   orders.add_routes(edit router)
   router.background(reviews.run_daily)
   cases.add_routes(edit router)

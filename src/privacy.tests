@@ -4,8 +4,8 @@ import keys { KeyChecks }
 import server/scenarios { Reply }
 import server/two_worlds { Worlds }
 import ./helpers {
-  Office, act, admin, approved, ask, close_order, deliver, open_office, order_now, test_keys,
-  with_server,
+  Office, act, admin, approved, ask, close_order, deliver, open_office, order_now, reschedule,
+  test_keys, with_server,
 }
 
 with scenarios
@@ -49,6 +49,11 @@ fn try_to_change(office: Office, request_id: Int) {
   for person in [office.ann, office.meg] {
     for action in ["approve", "reject", "cancel"] {
       (hidden, missing) = (act(person, action, request_id), act(person, action, 999))
+      expect hidden.status() == 404 and hidden.body == missing.body
+    }
+
+    for date in ["2027-02-28", "2027-03-20"] {
+      (hidden, missing) = (reschedule(person, request_id, date), reschedule(person, 999, date))
       expect hidden.status() == 404 and hidden.body == missing.body
     }
   }

@@ -56,6 +56,10 @@ pub Line is Row
 pub data Request { heading: format.Flat<Heading>, lines: List<Line> }
 pub Request is Json
 
+pub fn Request.is_outstanding(self) -> Bool {
+  @lines.any(line => line.unordered > 0 or line.on_order > 0)
+}
+
 // ## Reading
 
 fn headings(person: Person) -> sql.Rows<Heading> {
@@ -116,10 +120,14 @@ data NewLine { item_id: Int, quantity: Quantity }
 type NewLines = List<NewLine> where 1 <= it.size <= 100
 data NewRequest is Json { need_by: Date, note: Note = "", lines: NewLines }
 
+pub fn check_need_by(need_by: Date) {
+  error.check(need_by >= time.date(Clock.now()), "The need-by date has passed.")
+}
+
 fn submit(person: Person, edit tx: Tx, new: NewRequest) -> Saved {
   department_id = person.department_id
     else fail error.forbidden("Only someone in a department can ask for things.")
-  error.check(new.need_by >= time.date(Clock.now()), "The need-by date has passed.")
+  check_need_by(new.need_by)
 
   item_ids = new.lines.map(line => line.item_id)
   error.check(Set.of(item_ids).size == item_ids.size, "An item is listed twice.")

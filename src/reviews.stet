@@ -32,8 +32,8 @@ pub fn review(edit tx: Tx, supplier_id: Int) {
 
 data Source is Row { supplier_id: Int, lead_days: LeadDays, due_at: Moment }
 
-// Reviews those of a newly approved request's suppliers whose next review would be too late for it.
-// The other pools aren't read, so approvals seldom conflict with each other.
+// Reviews those of a request's suppliers whose next review would be too late for it, once it's
+// approved or has a new date. The other pools aren't read, so such calls seldom conflict.
 pub fn review_for_request(edit tx: Tx, request_id: Int, need_by: Date) {
   sources = tx.all<Source>("""
     select review.supplier_id, supplier.lead_days, review.due_at
