@@ -8,6 +8,7 @@ import server/verbs { Verbs }
 import ./access { Buyer, Credential }
 import ./amounts { CaseSize }
 import ./packing
+import ./pooling { Demand }
 
 pub fn add_routes(edit router: http.Router<Credential>) {
   router.query("GET /orders/:order_id/items/:item_id/cases", list_cases)
@@ -22,7 +23,7 @@ data Case is Json { number: Int, contents: List<Content>, surplus: Int }
 type PageSize = Int where 1 <= it <= 100
 data Wanted is http.Query { after: Size = 0, limit: PageSize = 100 }
 
-data Line is Row { cases: Int, case_size: CaseSize, surplus: Int }
+data Line is Row { cases: Int, case_size: CaseSize, surplus: Int, received: Int }
 data Run is Row { first_unit: Int, content: Content }
 
 fn list_cases(
@@ -38,21 +39,62 @@ fn list_cases(
   if wanted.after >= line.cases { return Page { items: [], next: none } }
 
   last = min(wanted.after + wanted.limit, line.cases)
+  places = find_places(buyer, edit tx, order_id, item_id, line.received)
   runs = tx.all<Run>("""
-    select share.*, person.name as requester, department.name as department
-    from share
-      join {access.visible_requests(buyer.person)} on request.id = share.request_id
+    select place.*, person.name as requester, department.name as department
+    from {places} place
+      join {access.visible_requests(buyer.person)} on request.id = place.request_id
       join {access.names()} person on person.id = request.requester_id
       join department on department.id = request.department_id
-    where share.order_id = {order_id} and share.item_id = {item_id}
-      and share.first_unit < {last * line.case_size}
-      and share.first_unit + share.units > {wanted.after * line.case_size}
-    order by share.first_unit
+    where place.first_unit < {last * line.case_size}
+      and place.first_unit + place.units > {wanted.after * line.case_size}
+    order by place.first_unit
     """)
 
   var items = List<Case>()
   for number in wanted.after + 1..=last { items.push(line.case(runs, number)) }
   Page { items, next: if last < line.cases { "{last}" } else { none } }
+}
+
+data Place is Row { request_id: Int, first_unit: Int, units: Int }
+
+// A line is as it was packed until one of its dates is changed. After that, what came is where it
+// was handed out, and the rest is packed again behind it, so a request may have several runs.
+// Saving that would have each change of date rewrite other people's shares.
+fn find_places(
+  buyer: Buyer,
+  edit tx: Tx,
+  order_id: Int,
+  item_id: Int,
+  received: Int,
+) -> sql.Rows<Place> {
+  rescheduled = tx.one<Int>("""
+    select request_id from share
+    where order_id = {order_id} and item_id = {item_id} and turn_date is not null limit 1
+    """)
+  if rescheduled is none {
+    return """
+      select request_id, first_unit, units from share
+      where order_id = {order_id} and item_id = {item_id}
+      """
+  }
+
+  rest = packing.pack(tx.all<Demand>("""
+    select share.request_id, coalesce(share.turn_date, request.need_by) as need_by,
+      share.units - share.received as units
+    from share join {access.visible_requests(buyer.person)} on request.id = share.request_id
+    where share.order_id = {order_id} and share.item_id = {item_id} and share.received < share.units
+    """))
+
+  """
+    select request_id, (sum(units) over (order by id))::bigint - units as first_unit, units
+    from hand_out where order_id = {order_id} and item_id = {item_id}
+    union all
+    select * from unnest(
+      {rest.map(share => share.demand.request_id)}::bigint[],
+      {rest.map(share => received + share.first_unit)}::bigint[],
+      {rest.map(share => share.demand.units)}::bigint[])
+    """
 }
 
 spec fn part_of(run: Run, line: Line, number: Int) -> Int {
@@ -62,7 +104,8 @@ spec fn part_of(run: Run, line: Line, number: Int) -> Int {
 fn Line.case(self, runs: [Run], number: Int) -> Case {
   claim result.number == number
 
-  // Each request is listed with all of its units that are in this case, and no others.
+  // Each request is listed once, with all of its units that are in this case and no others.
+  claim result.contents.all_distinct(part => part.request_id)
   claim every request_id: Int {
     result.contents.sum(part => if part.request_id == request_id { part.units } else { 0 })
       == runs.sum(run => if run.content.request_id == request_id {
@@ -81,10 +124,16 @@ fn Line.case(self, runs: [Run], number: Int) -> Case {
   claim result.surplus
     == packing.count_in_case(@cases * @case_size - @surplus, @surplus, @case_size, number)
 
-  var contents = List<Content>()
+  var contents = List<Content>(), positions = Map<Int, Int>()
   for run in runs {
     units = packing.units_in_case(run.first_unit, run.content.units, @case_size, number)
-    if units > 0 { contents.push(Content { ..copy run.content, units }) }
+    if units == 0 { continue }
+    if positions.get(run.content.request_id) is some(at) {
+      contents[at].units += units
+    } else {
+      positions[run.content.request_id] = contents.size
+      contents.push(Content { ..copy run.content, units })
+    }
   }
 
   first_surplus = @cases * @case_size - @surplus

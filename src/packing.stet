@@ -1,5 +1,5 @@
 // Says whose units are in each case. An order's units of one item are numbered from 0, case after
-// case. Each request has one unbroken run of them, and the surplus comes last.
+// case. Each request is packed as one unbroken run of them, and the surplus comes last.
 import ./amounts { CaseSize }
 import ./pooling { Demand }
 

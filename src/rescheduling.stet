@@ -7,7 +7,7 @@ import server/http
 import server/verbs { Verbs }
 import ./access { Credential, Person }
 import ./replies { Saved, saved }
-import ./requests
+import ./requests { Heading }
 import ./reviews
 
 pub fn add_routes(edit router: http.Router<Credential>) {
@@ -18,7 +18,7 @@ data NewDate is Json { need_by: Date }
 
 fn change_date(person: Person, edit tx: Tx, id: Int, new: NewDate) -> Saved {
   request = error.found(requests.find(person, edit tx, id))
-  status = request.heading.value.status
+  Heading { status, need_by, .. } = request.heading.value
   if status is :rejected | :canceled {
     fail error.conflict("It has been rejected or canceled.", code: "nothing_to_change")
   }
@@ -35,6 +35,13 @@ fn change_date(person: Person, edit tx: Tx, id: Int, new: NewDate) -> Saved {
   tx.must_change(
     "update {access.visible_requests(person)} set need_by = {new.need_by} where id = {id}"
   )
+
+  // What's on order takes a new turn, and what a closed order never brought keeps the one it had.
+  tx.execute("""
+    update share
+    set turn_date = case when awaited > 0 then {new.need_by} else coalesce(turn_date, {need_by}) end
+    where request_id = {id} and received < units
+    """)
 
   // An earlier date may leave no time to wait.
   if status == :approved { reviews.review_for_request(edit tx, id, new.need_by) }
