@@ -63,6 +63,7 @@
 - Of two requests with the same need-by date, the one that was submitted first is served first.
 - Cases are numbered in the order that they're handed out, so the first to arrive is case 1. A change
   of date rearranges the units that are still to come, but not those that came or a closed order's.
+  A case still lists each request once.
 - An order keeps the case sizes and prices of the day it was placed. Money is in one currency.
 - Units are charged when they're handed out, to the department that the requester was in when they
   asked.

@@ -3,13 +3,13 @@
 import json
 import keys { KeyChecks }
 import random
-import time
+import time { Date }
 import server/scenarios { TestClient, day, move_clock, wait }
 import server/test_db
 import ./amounts { Money }
 import ./helpers {
   Office, act, add_item, add_supplier, admin, ask, close_order, deliver, open_office, order_now,
-  test_keys, with_server, write_off,
+  reschedule, test_keys, with_server, write_off,
 }
 import ./model { Action, Item, Model, Person, Role, Supplier, days_after }
 import ./views
@@ -40,6 +40,7 @@ type Step =
     is_approved: Bool,
   )
   | act(by: PersonId, action: Action, request: Pick)
+  | reschedule(by: PersonId, request: Pick, days_from_yesterday: Days)
   | order_early(supplier: OneOrTwo)
   | receive(order: Pick, line: Pick, units: Few)
   | receive_item(order: Pick, item: ItemId, units: Few)
@@ -130,6 +131,40 @@ fn History.check_unwanted(self) {
   }
 }
 
+// Returns all that a change of date has to leave alone. `orders` counts those that there were.
+fn read_settled(orders: Int) -> List<List<Text?>> {
+  test_db.rows("select (to_jsonb(request) - 'need_by')::text from request order by id")
+    + test_db.rows("select request_id, item_id, quantity, dropped from request_line order by 1, 2")
+    + test_db.rows("select * from hand_out order by id")
+    + test_db.rows("select * from withdrawal order by id")
+    + test_db.rows("""
+      select * from purchase_order placed join order_line on order_id = placed.id
+      where placed.id in (select id from purchase_order order by id limit {orders})
+      order by placed.id, item_id
+      """)
+}
+
+// Returns the rest, which only a change that's accepted may alter.
+fn read_unsettled() -> List<List<Text?>> {
+  test_db.rows("select id, need_by from request order by id")
+    + test_db.rows("select * from request_line order by request_id, item_id")
+    + test_db.rows("select * from share order by order_id, item_id, request_id")
+}
+
+fn History.change_date(edit self, by: Int, request_id: Int, need_by: Date) {
+  (settled, unsettled) = (read_settled(@world.orders.size), read_unsettled())
+  status = reschedule(@client(by), request_id, "{need_by}").status()
+  expect read_settled(@world.orders.size) == settled
+  expect status == 200 or read_unsettled() == unsettled
+  expect status == @world.reschedule(by, request_id, need_by)
+
+  for order in @world.orders {
+    if order.lines.any(line => line.owners.has(some(request_id))) {
+      @viewer(buyer_id, page_size: 100).check_cases(order)
+    }
+  }
+}
+
 fn History.receive(edit self, order_at: Int, lines: [(Int, Int)]) {
   @receive_as("note {@steps_taken}", order_at, lines)
 }
@@ -153,6 +188,10 @@ fn History.apply(edit self, step: Step) {
       if is_approved and status == 201 { @act_on(admin_id, :approve, @world.requests.size) }
     }
     :act(by, action, request) => @act_on(by, action, picked(request, @world.requests.size) + 1)
+    :reschedule(by, request, days_from_yesterday) => {
+      need_by = days_after(@world.today, days_from_yesterday - 1)
+      @change_date(by, picked(request, @world.requests.size) + 1, need_by)
+    }
     :order_early(supplier) => {
       expect order_now(supplier).status() == @world.order(supplier, is_early: true)
     }
@@ -220,11 +259,12 @@ fn History.apply(edit self, step: Step) {
 
 // People take turns to look, since it would be slow for them all to after every step.
 fn History.take_step(edit self, step: Step) {
+  earlier = read_newest()
   @apply(step)
   @world.review()
   @steps_taken += 1
 
-  check_rules()
+  check_rules(earlier)
   @check_unwanted()
   views.match_orders(edit @world, @clients[buyer_id - 1])
   @viewer(buyer_id, page_size: 2).check_stock()
@@ -235,7 +275,18 @@ fn History.viewer(self, person_id: Int, page_size: Int) -> views.Viewer {
   views.Viewer { world: @world, person_id, client: @client(person_id), page_size }
 }
 
-fn check_rules() {
+data Newest { order_id: Int, hand_out_id: Int }
+
+fn read_newest() -> Newest {
+  ids = test_db.rows("""
+    select (select coalesce(max(id), 0) from purchase_order), (select coalesce(max(id), 0) from hand_out)
+    """)[0]
+    .filter_map(id => (try id).to_int())
+  Newest { order_id: ids[0], hand_out_id: ids[1] }
+}
+
+// Dates can change, so an order or a hand-out is judged by those of the step that made it.
+fn check_rules(earlier: Newest) {
   // Nothing is held once its last safe day has come.
   expect test_db.rows("""
     select request.id from request join request_line line on line.request_id = request.id
@@ -247,7 +298,7 @@ fn check_rules() {
   // The service places no order that could have waited. Lead times are as they were that day.
   expect test_db.rows("""
     select placed.id from purchase_order placed
-    where placed_by is null and not exists (
+    where placed.id > {earlier.order_id} and placed_by is null and not exists (
       select 1 from share join request on request.id = share.request_id
       where share.order_id = placed.id and request.need_by <= placed.expected_on)
     """)
@@ -256,18 +307,20 @@ fn check_rules() {
   // Nobody has been given a unit while someone ahead of them in the order lacks one.
   expect test_db.rows("""
     select early.request_id
-    from share early join share late using (order_id, item_id)
+    from share early join hand_out late using (order_id, item_id)
       join request sooner on sooner.id = early.request_id
       join request later on later.id = late.request_id
     where (sooner.need_by, sooner.id) < (later.need_by, later.id)
-      and late.received > 0 and early.received < early.units
+      and late.id > {earlier.hand_out_id} and early.received < early.units
     """)
     .is_empty()
 
-  // Everyone has been handed just the units that were theirs in the cases that have come.
+  // Everyone has been handed just the units that were theirs in the cases that have come. A line
+  // that has been rearranged doesn't save its places, so only the model can say that of it.
   expect test_db.rows("""
     select request_id from share join order_line line using (order_id, item_id)
     where share.received <> greatest(0, least(share.units, line.received - share.first_unit))
+      and (order_id, item_id) not in (select order_id, item_id from share where turn_date is not null)
     """)
     .is_empty()
 }
@@ -313,6 +366,29 @@ test "a cancel at any point in a request's life stops all later orders for it" {
   ]
 
   steps.insert(each(1..=10), :act(by: 2, action: :cancel, request: 0))
+  run_history(steps)
+}
+
+// Two requests want the same items from both suppliers. Each is moved, with a step in between.
+test "a date can be changed at any point in a request's life" {
+  set_time_limit(10m)
+  var steps: List<Step> = [
+    :request(by: 2, item: 2, other_item: 4, units: 9, days_ahead: 12, is_approved: false),
+    :request(by: 4, item: 2, other_item: 4, units: 5, days_ahead: 10, is_approved: true),
+    :act(by: 3, action: :approve, request: 1),
+    :order_early(supplier: 1),
+    :receive(order: 0, line: 0, units: 3),
+    :receive(order: 0, line: 0, units: 4),
+    :close(order: 0, reorder: true),
+    :pass_days(9),
+    :receive_rest(order: 0),
+    :receive_rest(order: 0),
+    :receive_rest(order: 0),
+  ]
+
+  at = each(2..=11)
+  steps.insert(at, :reschedule(by: 2, request: 1, days_from_yesterday: each(2, 9)))
+  steps.insert(min(at + 2, 12), :reschedule(by: 5, request: 0, days_from_yesterday: 8))
   run_history(steps)
 }
 
@@ -370,7 +446,7 @@ fn busy_step(edit rng: random.Rng) -> Step {
   (item, other_item) = (rng.between(1, 5), rng.between(1, 5))
   (pick, few, days) = (rng.below(16), rng.between(1, 15), rng.below(16))
   (person, either) = (rng.between(2, 5), rng.between(1, 2))
-  match rng.below(37) {
+  match rng.below(44) {
     0..=9 => :request(person, item, other_item, few, days, is_approved: rng.chance(0.6))
     10..=15 => :act(rng.between(1, 6), Action.all[rng.below(3)], pick / 3)
     16..=21 => :receive(pick, line: rng.below(3), units: few)
@@ -382,6 +458,7 @@ fn busy_step(edit rng: random.Rng) -> Step {
     28 => :move(person, role: if rng.chance(0.5) { :staff } else { :manager }, department: either)
     29..=30 => :retype_note(pick, in_capitals: rng.chance(0.5), margin: few)
     31..=33 => :write_off(buyer_id, item, units: few / 3 + 1)
+    34..=40 => :reschedule(if rng.chance(0.7) { buyer_id } else { person }, pick / 2, days)
     else => :pass_days(either)
   }
 }

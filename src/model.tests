@@ -90,17 +90,19 @@ pub fn Model.submit(edit self, requester_id: Int, need_by: Date, lines: [(Int, I
   201
 }
 
+fn Model.is_outstanding(self, request_id: Int) -> Bool {
+  @requests[request_id - 1].lines.any(line => line.unordered > 0) or @orders.any(order => {
+    order.status == :open and order.lines.any(line => line.missing().has(some(request_id)))
+  })
+}
+
 pub fn Model.act(edit self, person_id: Int, action: Action, request_id: Int) -> Int {
   if not @can_see(person_id, @requests[request_id - 1]) { return 404 }
   role = @people[person_id - 1].role
-  is_on_order = @orders.any(order => {
-    order.status == :open and order.lines.any(line => line.missing().has(some(request_id)))
-  })
-
+  is_outstanding = @is_outstanding(request_id)
   edit request = @requests[request_id - 1]
   if action == :cancel {
-    if request.status == :canceled { return 409 }
-    if not is_on_order and request.lines.all(line => line.unordered == 0) { return 409 }
+    if request.status == :canceled or not is_outstanding { return 409 }
   } else {
     if person_id == request.requester_id or role is :staff | :buyer { return 403 }
     if request.status != :submitted { return 409 }
@@ -114,6 +116,26 @@ pub fn Model.act(edit self, person_id: Int, action: Action, request_id: Int) -> 
 
   if action != :approve {
     for edit line in request.lines { line.dropped += replace(edit line.unordered, 0) }
+  }
+
+  200
+}
+
+pub fn Model.reschedule(edit self, person_id: Int, request_id: Int, need_by: Date) -> Int {
+  if not @can_see(person_id, @requests[request_id - 1]) { return 404 }
+  if @requests[request_id - 1].status is not :submitted | :approved { return 409 }
+  if not @is_outstanding(request_id) { return 409 }
+  if need_by < @today { return 400 }
+  @requests[request_id - 1].need_by = need_by
+
+  // The units that are still to come go to the earliest dates first.
+  dates = @requests.map(request => request.need_by)
+  for edit order in @orders {
+    if order.status != :open { continue }
+    for edit line in order.lines {
+      queue = line.missing().filter_map(owner => owner).sorted_by(id => (dates[id - 1], id))
+      for at, id in queue { line.owners[line.received + at] = id }
+    }
   }
 
   200

@@ -349,13 +349,14 @@ pub fn Viewer.check_cases(self, order: Order) {
     var expected = List<Case>()
     for owners in line.owners.chunks(line.item.case_size) {
       var contents = List<Content>()
-      for same in owners.chunks_by(owner => owner) {
-        request = @world.requests[(same[0] else continue) - 1]
+      for at, owner in owners {
+        if owners[..at].has(owner) { continue }
+        request = @world.requests[(owner else continue) - 1]
         contents.push(Content {
           request_id: request.id,
           requester: @requester_of(request),
           department: departments[request.department_id - 1],
-          units: same.size,
+          units: owners.count(other => other == owner),
         })
       }
 
