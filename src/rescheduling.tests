@@ -1,5 +1,7 @@
 import keys { KeyChecks }
-import server/scenarios { TestClient, becomes_true, consistently, day, move_clock }
+import tasks
+import time
+import server/scenarios { Reply, TestClient, becomes_true, consistently, day, move_clock, wait }
 import ./helpers {
   Office, act, add_person, admin, approved, ask, close_order, deliver, listed, open_office,
   order_now, progress, received, reschedule, set_minimum, test_keys, with_server,
@@ -186,5 +188,88 @@ test "a repeated change doesn't undo a later one" {
     expect reschedule(retrying, id, "2027-03-20").status() == 200
     expect reschedule(office.meg, id, "2027-03-25").status() == 200
     expect reschedule(retrying, id, "2027-03-20").text_at("need_by") == "2027-03-25"
+  })
+}
+
+// ## Races
+
+// Returns the statuses of two calls, which are tried with each of several head starts.
+fn race(first: fn() -> Reply, second: fn() -> Reply) -> (Int, Int) {
+  delay = 1ms * each(0..7)
+  tasks.all(
+    () => {
+      wait(3ms)
+      first().status()
+    },
+    () => {
+      wait(delay)
+      second().status()
+    },
+  )
+}
+
+fn owners_of_cases() -> List<Text> {
+  order = admin().get("/orders").int_at("items.0.id")  // One that was tried again skips an id.
+  listed(admin(), "/orders/{order}/items/1/cases", ["contents.0.requester"])
+}
+
+test "an approval and an urgent date that come at once still order the request" {
+  with_office(office => {
+    Office { ann, meg, pens, .. } = office
+    id = ask(ann, "2027-03-31", [(pens, 7)]).int_at("id")
+    replies = race(() => act(meg, "approve", id), () => reschedule(ann, id, "2027-03-03"))
+    expect replies == (200, 200) and progress(id) == [0, 7, 0] and orders().size == 1
+  })
+}
+
+test "of a cancel and an urgent date at once, the date only counts if it was first" {
+  with_office(office => {
+    Office { ann, meg, pens, .. } = office
+    id = approved(ann, "2027-03-31", [(pens, 7)])
+    (canceled, moved) = race(() => act(meg, "cancel", id), () => reschedule(ann, id, "2027-03-03"))
+    expect canceled == 200 and moved is 200 | 409
+    expect progress(id) == if moved == 200 { [0, 7, 0] } else { [0, 0, 7] }
+    expect need_by(id) == if moved == 200 { "2027-03-03" } else { "2027-03-31" }
+  })
+}
+
+test "a date that races its order is the one that the cases go by" {
+  with_office(office => {
+    Office { ann, bob, acme, pens, .. } = office
+    id = approved(ann, "2027-03-31", [(pens, 12)])
+    _ = approved(bob, "2027-03-21", [(pens, 12)])
+    expect race(() => order_now(acme), () => reschedule(ann, id, "2027-03-11")) == (201, 200)
+    expect owners_of_cases() == ["ann", "bob"]
+  })
+}
+
+test "a date that races a short delivery leaves the cases as they were handed out" {
+  with_office(office => {
+    Office { ann, bob, bea, acme, pens, .. } = office
+    id = approved(ann, "2027-03-31", [(pens, 12)])
+    _ = approved(bob, "2027-03-21", [(pens, 12)])
+    expect order_now(acme).status() == 201
+    expect race(() => deliver(bea, 1, "A", [(pens, 12)]), () => reschedule(ann, id, "2027-03-11"))
+      == (201, 200)
+
+    expected = owners_of_cases()
+    expect deliver(bea, 1, "B", [(pens, 12)]).status() == 201
+    expect listed(bea, "/hand-outs", ["requester"]) == expected
+  })
+}
+
+test "a date that races the midnight review is ordered for once, whatever fails" {
+  set_time_limit(5m)
+  with_office(office => {
+    id = approved(office.ann, "2027-03-31", [(office.pens, 7)])
+    retrying = office.ann.with_header("idempotency-key", "k")
+    simulate(() => {
+      move_clock(time.date(Clock.now()).start_of_day() + 24h - 2ms - Clock.now())
+      _ = reschedule(retrying, id, "2027-03-07")
+      wait(3s)
+    })
+
+    expect reschedule(retrying, id, "2027-03-07").status() == 200
+    expect becomes_true(1m, () => progress(id) == [0, 7, 0]) and orders().size == 1
   })
 }
