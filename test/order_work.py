@@ -6,11 +6,12 @@ Postgres plans a statement by statistics that it gathered earlier, if it has any
 of the order that's being worked on. This counts the rows that it reads, which unlike a time doesn't
 depend on the machine.
 """
+import datetime
 import os
 import subprocess
 import time
 
-from service import ADMIN, add_person, call, serving
+from service import ADMIN, TODAY, add_person, call, serving
 
 TABLES = """item request request_line purchase_order order_line share delivery delivery_line hand_out
     lot withdrawal""".split()
@@ -63,6 +64,12 @@ def follow_order(supplier):
     for person in [ADMIN, staff]:
         call(person, "GET", f"/hand-outs?delivery_id={delivery['id']}")
         call(person, "GET", "/waiting")
+
+    # A new date has the cases worked out again.
+    waiting = sql(f"select request_id, item_id from share where order_id = {order['id']} and awaited > 0 limit 1")
+    request, item = waiting.strip().split("|")
+    call(staff, "PATCH", f"/requests/{request}", {"need_by": str(TODAY + datetime.timedelta(1))})
+    call(ADMIN, "GET", f"{path}/items/{item}/cases")
 
     call(ADMIN, "GET", "/charges")
     call(ADMIN, "POST", f"{path}/close", {"reorder": False})
