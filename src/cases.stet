@@ -125,7 +125,21 @@ fn Line.case(self, runs: [Run], number: Int) -> Case {
     == packing.count_in_case(@cases * @case_size - @surplus, @surplus, @case_size, number)
 
   var contents = List<Content>(), positions = Map<Int, Int>()
-  for run in runs {
+  for done, run in runs {
+    invariant every request_id, at in positions {
+      0 <= at < contents.size and contents[at].request_id == request_id
+    }
+
+    invariant every part in contents { positions.has(part.request_id) }
+    invariant every request_id: Int {
+      contents.sum(part => if part.request_id == request_id { part.units } else { 0 })
+        == runs[..done].sum(each => if each.content.request_id == request_id {
+          part_of(each, self, number)
+        } else {
+          0
+        })
+    }
+
     units = packing.units_in_case(run.first_unit, run.content.units, @case_size, number)
     if units == 0 { continue }
     if positions.get(run.content.request_id) is some(at) {

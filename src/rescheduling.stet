@@ -17,6 +17,18 @@ pub fn add_routes(edit router: http.Router<Credential>) {
 data NewDate is Json { need_by: Date }
 
 fn change_date(person: Person, edit tx: Tx, id: Int, new: NewDate) -> Saved {
+  // Only a request that's live and lacks something is changed, and an approved one is then
+  // reviewed.
+  claim if succeeds {
+    any requests.find(_, _, found_id) returned some(found) {
+      found_id == id
+        and found.heading.value.status is :submitted | :approved
+        and found.lines.any(line => line.unordered > 0 or line.on_order > 0)
+        and (found.heading.value.status == :submitted
+          or reviews.review_for_request(request_id: id, need_by: new.need_by) returned _)
+    }
+  }
+
   request = error.found(requests.find(person, edit tx, id))
   Heading { status, need_by, .. } = request.heading.value
   if status is :rejected | :canceled {

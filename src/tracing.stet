@@ -136,6 +136,18 @@ pub proof fn deliveries_follow_the_cases(demands: [Demand], awaited: [Demand], a
   }
 }
 
+// After a change of date, what's awaited is packed again behind the units that have come. The next
+// delivery goes by that, whatever the earlier ones did.
+pub proof fn delivery_follows_a_repacking(awaited: [Demand], arrival: Arrival) {
+  require has_each_request_once(awaited)
+
+  claim every share in packing.pack(awaited) {
+    every given in sharing.split(awaited, arrival).hand_outs {
+      if given.awaited == share.demand { given.units == packed_among(share, arrival.units) }
+    }
+  }
+}
+
 // What's still awaited ahead of a share is what was packed before it, less what has come.
 proof fn keeps_its_place(shares: [Share], at: Int, awaited: [Demand], arrived: Int) {
   require 0 <= at < shares.size, arrived >= 0, has_no_gaps(shares)
