@@ -25,6 +25,9 @@ Before you start this in place of a build that doesn't fill requests from stock,
 that one. It would leave requests in the pool beside stock, and the database would then refuse to
 order for them. It won't start again once this build has run.
 
+A build from before dates could be changed can still run beside this one, but it lists an order's
+cases as they were first packed, and not as they'll be handed out.
+
 Once it's ready, this takes a request from start to end:
 
     get() { curl -s "127.0.0.1:8080$2" -H "Authorization: Bearer $1"; echo; }
@@ -90,6 +93,8 @@ once, except that asking for a token always makes a new one.
   isn't `É`, and a no-break space isn't a space.
 - If a supplier has no available item at all, an order's minimum is made up with whichever of the
   order's discontinued items costs least to add. So two pens can still become 100 cases.
+- A change of date needs no approval, and who made it isn't saved. So a requester can have an approved
+  request ordered at once, or move it ahead of others for a short delivery.
 - Surplus that hasn't arrived isn't stock, so an item can be bought again while spare units of it are
   on their way.
 - Surplus that was delivered before the service kept stock isn't stock either, since it may be long
@@ -107,14 +112,15 @@ once, except that asking for a token always makes a new one.
 - Those extra cases are all of one item, whichever costs least to add: of the order's available
   items, or else of the other available items that the plan was given, or else of the order's own.
   So none is of a discontinued item if it was given an available one. Ties are only tested.
-- Each request's units get a place in the cases, by need-by date and then by request number, with no
-  gaps or overlaps, and the rest is surplus. A case's contents and surplus fill it exactly, and a
-  request's units add up over the cases.
+- As an order is placed, each request's units get a place in the cases, by need-by date and then by
+  request number, with no gaps or overlaps, and the rest is surplus. A case's contents and surplus
+  fill it exactly, and a request's units add up over the cases. A case lists a request once.
 - When a delivery is shared out, nobody gets a unit while someone with an earlier date, or an earlier
   request for the same date, goes without. Nobody gets more than they're waiting for. Every unit is
   handed out or is surplus, and none is surplus while somebody goes without.
 - However an order is split into deliveries, each person is handed just the units that were packed
-  for them, counting from case 1.
+  for them, counting from case 1, so long as no date changes. If one does, what's still awaited is
+  packed again, and the next delivery goes by that. Putting it behind what has come is only tested.
 - Each charge is within a cent of its units' exact price, and a delivery's charges add up to the
   price of all that has come, less that of what came before, each rounded down to the cent.
 - A draw on an item's stock takes all that's wanted, or all that there is. Each unit is priced by its
@@ -128,6 +134,8 @@ once, except that asking for a token always makes a new one.
   calls it after its last line. Which requests and items it then covers is only tested.
 - An approval or a rejection is saved only for a request that was read as undecided, by its
   department's manager or an admin, and never by its requester.
+- A change of date succeeds only for a request that was read as undecided or approved, with units
+  unordered or on order. For an approved one, it calls the review with the new date.
 - Only buyers and admins pass the test for a buyer's route, or get `surplus`, `from_stock` and
   `written_off` in `/charges` or the ids in `/hand-outs`, and only admins pass the test for an
   admin's. Staff are refused `/charges`. The two functions that pick a caller's requests always give
@@ -145,6 +153,8 @@ apart.
 - A request's units are all unordered, on order, received or dropped, and its lines aren't deleted.
 - A request starts undecided, and is decided once, by its department's manager or an admin who isn't
   its requester. This goes by account, and an admin can make a token for anyone's.
+- An approved request keeps its requester, department, note and approval when its date changes, and a
+  rejected or canceled one keeps its date.
 - Only approved requests are ordered for or given stock, and a canceled one stays canceled.
 - A new order has nobody's units of an item that's in stock.
 - A new delivery's surplus becomes stock. What's left of it, what was handed out and what was written
@@ -158,13 +168,15 @@ apart.
   history.tests runs generated histories on the server and on a plain model, and compares their
   refusals, requests, orders, cases, hand-outs, charges, waiting lists, stock and write-offs. The
   histories have two suppliers, changes of price, case size, availability, minimum and lead time,
-  retyped delivery notes, and people who move.
+  retyped delivery notes, changes of date, and people who move.
 - That no approved request is left in the pool while its item is in stock, and that a write-off of
   more than there is gets refused.
 - That no reply, refusal, total or page gives staff or a manager another department's requests or
   charges. privacy.tests compares what they're sent in worlds that differ in what the other
   department did. NOTES.md says what they can still infer. How long a reply takes isn't tested.
 - When a cancel is accepted. Each history checks that nothing is ordered after one was tried.
+- That a change of date leaves what was asked for, the orders and the charges alone, and that one
+  that's refused changes nothing. Each history compares the tables before and after.
 - Who may call each route, even if they lose their role or token during the call.
 - Races, retries and crashes.
 - That an order or a fill takes work in proportion to its lines. test/order_work.py counts the rows
@@ -173,7 +185,9 @@ apart.
 **Size.** On four cores, an order of 20,000 request lines took 4 s, and one of 100,000 took 21 s, of
 the 30 s that a call may take. Beside 300 other suppliers' orders, the larger one used up Postgres's
 default `max_pred_locks_per_transaction`, so some of them failed and were tried again. Filling 50,000
-lines from stock took 11 s in a delivery, and 16 s in closing an order.
+lines from stock took 11 s in a delivery, and 16 s in closing an order. A date that leaves no time to
+wait takes as long as the order that it places. Once a date has changed in an order, a page of an
+item's cases reads all of that item's requests, which took 40 ms for 20,000.
 
 ## The code
 
