@@ -103,48 +103,53 @@ once, except that asking for a token always makes a new one.
 ## What's checked
 
 **Proved,** of the functions that decide, for every call that returns:
-- A day's plan includes every item that someone can't wait for, lists no item twice, and is empty if
-  everyone can wait. An item that could wait joins it only while it's under the minimum, soonest
-  needed first.
+- The order that's planned for a day has every item that someone can't wait for, lists no item twice,
+  and is empty if everyone can wait. An item that could wait joins it only while it's under the
+  minimum, soonest needed first.
 - A planned order has enough whole cases for its requests, and meets the minimum. It has a case that
   nobody needs only if no item was left waiting, and it would be under the minimum without that
   case.
-- Those extra cases are all of one item, whichever costs least to add: of the order's available
-  items, or else of the other available items that the plan was given, or else of the order's own.
-  So none is of a discontinued item if it was given an available one. Ties are only tested.
+- Those extra cases are all of one item, whichever costs least to add. It's one of the order's
+  available items if there are any, or else another of the supplier's. Only if none is available is
+  it a discontinued item of the order's own. Ties, and finding the other items, are only tested.
 - As an order is placed, each request's units get a place in the cases, by need-by date and then by
   request number, with no gaps or overlaps, and the rest is surplus. A case's contents and surplus
   fill it exactly, and a request's units add up over the cases. A case lists a request once.
-- When a delivery is shared out, nobody gets a unit while someone with an earlier date, or an earlier
-  request for the same date, goes without. Nobody gets more than they're waiting for. Every unit is
-  handed out or is surplus, and none is surplus while somebody goes without.
+- A delivery is shared among the requests on its own order. None of them gets a unit while one with
+  an earlier date, or an earlier request for the same date, goes without. None gets more than it's
+  waiting for. Every unit is handed out or is surplus, and none is surplus while one goes without.
 - However an order is split into deliveries, each person is handed just the units that were packed
-  for them, counting from case 1, so long as no date changes. If one does, what's still awaited is
-  packed again, and the next delivery goes by that. Putting it behind what has come is only tested.
+  for them, counting from case 1, so long as no date changes. If one does, the next delivery matches
+  a fresh packing of what's still to come. That `/cases` then shows that packing is only tested.
 - Each charge is within a cent of its units' exact price, and a delivery's charges add up to the
   price of all that has come, less that of what came before, each rounded down to the cent.
-- A draw on an item's stock takes all that's wanted, or all that there is. Each unit is priced by its
-  place in its order line's running total, so each part is within a cent of its exact price.
+- Taking units from stock takes all that's wanted, or all that there is. They're priced and rounded as
+  in the delivery that brought them, so what's taken of each is within a cent of its exact price.
 - When stock fills a pool, nobody is left waiting while there's any, and nobody gets more than
   they're waiting for. Nobody gets a unit while someone with an earlier date, or an earlier request
   for the same date, goes without.
-- In a draw or a fill, no unit leaves while an older one stays, and the units and cents that are
-  taken are just those that stock loses. Each request's own charge in a fill is only tested.
-- An approval, and closing an order to reorder, call the fill before they review the pool. A delivery
-  calls it after its last line. Which requests and items it then covers is only tested.
+- No unit leaves stock while an older one stays, and the units and cents that are taken are just
+  those that stock loses. Each request's own charge for stock is only tested.
+- An approval, and closing an order to reorder, try stock before they check what must be ordered. A
+  delivery tries it once all of its surplus is in. Which requests and items it's tried for is only
+  tested.
 - An approval or a rejection is saved only for a request that was read as undecided, by its
   department's manager or an admin, and never by its requester.
-- A change of date succeeds only for a request that was read as undecided or approved, with units
-  unordered or on order. For an approved one, it calls the review with the new date.
-- Only buyers and admins pass the test for a buyer's route, or get `surplus`, `from_stock` and
-  `written_off` in `/charges` or the ids in `/hand-outs`, and only admins pass the test for an
-  admin's. Staff are refused `/charges`. The two functions that pick a caller's requests always give
-  staff and managers their role's filter.
+- A date is changed only for a request that was read as undecided or approved, with units unordered
+  or on order. Who may change it, which dates are accepted, and saving the new one are only tested.
+- Only buyers and admins pass the check on a buyer's route, and only admins pass that on an admin's.
+  Staff are refused `/charges`, and managers don't get its `surplus`, `from_stock` or `written_off`.
+  Neither is shown a hand-out's `id`.
+- Asking for the requests that staff or a manager may see always gives the filter for their role.
 
 **The proofs stop at the SQL.** They take it that those functions are given the right rows, with each
 item and request once and stock oldest first, and that their answers are saved. They don't say that a
 filter picks the right rows, or that a route uses it. So it isn't proved that departments are kept
 apart.
+
+**It isn't proved that an order is placed in time,** only that the day's plan is right. Making that
+plan each day, and at once when an approval, a new date, a longer lead time or a closed order leaves
+no time to wait, is only tested.
 
 **Checked by the database at every commit:**
 - An order's cases equal its assigned units plus its surplus, and a new order meets the minimum. Its
@@ -164,10 +169,10 @@ apart.
 - Every supplier has a time for its next review.
 
 **Only tested:**
-- Reading and saving the right rows, reviewing the pools in time, and what each person is shown.
-  history.tests runs generated histories on the server and on a plain model, and compares their
-  refusals, requests, orders, cases, hand-outs, charges, waiting lists, stock and write-offs. The
-  histories have two suppliers, changes of price, case size, availability, minimum and lead time,
+- Reading and saving the right rows, accepting the calls that are allowed, and what each person is
+  shown. history.tests runs generated histories on the server and on a plain model, and compares
+  their refusals, requests, orders, cases, hand-outs, charges, waiting lists, stock and write-offs.
+  The histories have two suppliers, changes of price, case size, availability, minimum and lead time,
   retyped delivery notes, changes of date, and people who move.
 - That no approved request is left in the pool while its item is in stock, and that a write-off of
   more than there is gets refused.
