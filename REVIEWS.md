@@ -1,5 +1,68 @@
 # Reviews
 
+## 2027-01-07, a second look
+
+**One bug found.** This tried what the review below didn't, on the built server. Except for the
+midnight, a day was passed by moving the saved dates and review times back.
+
+### Bug: one write a second keeps a large pool from being ordered on its last safe day
+
+**Input.** A supplier has a lead time of 5 days, no minimum, and 200 items at 30.00 for a case of 12.
+Ann has 4,000 approved requests, each for 1 to 9 units of 5 random items, all needed in 6 days. That's
+20,000 lines, which README.md says are ordered in 4 s. Bob, who is staff, has an approved request for
+one unit of one of those items. The next day begins. Once a second, Bob sends `PATCH /requests/:id`
+with a date 41 or 42 days ahead, in turn. Each gets 200.
+
+**Right answer.** The order is placed within seconds. NOTES.md says that an order is placed as its last
+safe day begins, that what's approved on or after that day is ordered at once, and in rule 2 that
+nothing is held past it. One person's changes to their own request shouldn't hold up everyone's order.
+
+**What it did.** There was no order for as long as Bob went on, which was 5 minutes. It came 4 s after
+he stopped. So it would seem to miss the day if he kept on, though a whole day wasn't run. Meanwhile:
+
+- "Order now" got 503 after 12 s.
+- Approving one unit that's needed in 2 days got 503 after 18 s, and the request stayed undecided.
+- Approving one that's needed in 5 days got 200, but it stayed in the pool.
+- Another supplier's small order was placed as it should be.
+
+Ordinary work does the same. In these runs, one request was submitted and approved about once a second:
+
+| Lines | The new requests are for | What happened |
+|-|-|-|
+| 20,000 | The same supplier | No daily order in 100 s. "Order now", closing the order to reorder, and recording its delivery each got 503, after 12 to 16 s |
+| 20,000 | Other suppliers | No daily order in 5 minutes on a new database, or in 2 minutes on one with 31,500 earlier requests and two copies of the server. In a third run it took 8 s |
+| 10,000 | Another supplier | No daily order in 60 s |
+| 5,000 | Either | The daily order took about 6 s |
+
+For the 503s in the first row, the requests were submitted beforehand, and no saved date was moved.
+At 20,000 lines, the daily order took 12 s and 29 s with an approval every 3 s and 5 s, and 8 s with
+submitting alone. Each daily order that was held up came within 15 s once the writes stopped.
+
+### What else was tried, and was right
+
+- The build from before stock, then this one on its data, with a write repeated across the change. The
+  old build then refused to start. The build from before dates could be changed ran and restarted
+  beside this one, and only its `/cases` differed, as README.md says.
+- Midnight on a server whose clock was shifted. It goes by the database's clock too, so an order waits
+  for the later of the two. With the database's ahead, it came 2 to 25 s after the server's midnight.
+- 31,500 requests from 30 departments, over 20 suppliers and 4,000 items. Orders and deliveries didn't
+  slow down, and no page or report took 0.5 s. All 182,129 hand-outs were paged once each, and they,
+  the charges and stock agreed to the cent. A dump and restore of it changed no report.
+- One `Idempotency-Key` on two requests and from two people, and null or repeated fields in a change.
+
+### For the owner to decide
+
+Each was seen, and none breaks a stated rule.
+
+1. **Should approve, cancel and "order now" refuse a body?** They ignore it, though other routes refuse
+   an unknown field. A cancel with `{"item_id": 77}` cancels the whole request, and "order now" with
+   `{"item_ids": [77]}` orders the whole pool. Neither can be undone.
+2. **Should `/charges` refuse a period that's empty or backward?** `?from=&to=` gives the totals for all
+   time, and a `from` after `to` gives zero, each with 200. `?department_id=2`, which `/hand-outs`
+   takes, is ignored.
+3. **Are `Art`, `art` and `Art ` three departments?** All are accepted, and no route renames or merges
+   one, so a department's charges could be split between them.
+
 ## 2027-01-07, after dates could be changed
 
 **No bug found.** All of this was on two copies of the built server, sharing one database. Days were
