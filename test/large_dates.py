@@ -6,16 +6,11 @@ Each delivery has to go to those whom the cases named just before it. Set REQUES
 order.
 """
 import collections
-import datetime
 import os
 
-from service import ADMIN, TODAY, add_person, at_once, call, serving, timed
+from service import ADMIN, add_person, at_once, call, day, serving, timed
 
 REQUESTS, LINES, UNITS = int(os.environ.get("REQUESTS", 200)), 100, 100_000
-
-
-def day(days):
-    return str(TODAY + datetime.timedelta(days))
 
 
 def run():

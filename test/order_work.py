@@ -7,11 +7,9 @@ of the order that's being worked on. This counts the rows that it reads, which u
 depend on the machine.
 """
 import datetime
-import os
-import subprocess
 import time
 
-from service import ADMIN, TODAY, add_person, call, serving
+from service import ADMIN, TODAY, add_person, call, serving, sql
 
 TABLES = """item request request_line purchase_order order_line share delivery delivery_line hand_out
     lot withdrawal""".split()
@@ -21,11 +19,6 @@ SHAPES = [(3000, 1, 1), (3000, 500, 1), (60, 500, 50)]
 
 # A step that reads all of the lines for each line, request or item takes 500 or more.
 MAX_READS_PER_LINE = 400
-
-
-def sql(statements):
-    command = ["psql", "-XAtq", "-v", "ON_ERROR_STOP=1", os.environ["DATABASE_URL"], "-c", statements]
-    return subprocess.run(command, check=True, stdout=subprocess.PIPE, text=True).stdout
 
 
 def fill_pool(requests, items, lines):

@@ -5,6 +5,7 @@ import json
 import os
 import secrets
 import subprocess
+import threading
 import time
 import urllib.error
 import urllib.request
@@ -31,6 +32,15 @@ def call(token, method, path, body=None):
         raise SystemExit(f"{method} {path}: {refusal.code} {refusal.read().decode()}")
 
 
+def sql(statements):
+    command = ["psql", "-XAtq", "-v", "ON_ERROR_STOP=1", os.environ["DATABASE_URL"], "-c", statements]
+    return subprocess.run(command, check=True, stdout=subprocess.PIPE, text=True).stdout
+
+
+def day(days):
+    return str(TODAY + datetime.timedelta(days))
+
+
 def timed(label, work):
     began = time.monotonic()
     result = work()
@@ -41,6 +51,36 @@ def timed(label, work):
 def at_once(label, work, inputs):
     with ThreadPoolExecutor(CALLERS) as callers:
         return timed(label, lambda: list(callers.map(work, inputs)))
+
+
+@contextlib.contextmanager
+def meanwhile(works, pause):
+    """Has a caller for each of `works` do it again and again, and fails if any of them does."""
+    is_over = threading.Event()
+
+    def repeat(work):
+        work()
+        while not is_over.wait(pause):
+            work()
+
+    with ThreadPoolExecutor(len(works)) as callers:
+        running = [callers.submit(repeat, work) for work in works]
+        try:
+            yield
+        finally:
+            is_over.set()
+        for caller in running:
+            caller.result()
+
+
+def wait_for_orders(supplier):
+    """Makes a supplier's review due, as a new day does, and gives it a minute to place an order."""
+    sql(f"update review set due_at = now() where supplier_id = {supplier}")
+    deadline = time.monotonic() + 60
+    while not (orders := call(ADMIN, "GET", f"/orders?supplier_id={supplier}")["items"]):
+        assert time.monotonic() < deadline, "no order came in a minute"
+        time.sleep(0.2)
+    return orders
 
 
 def wait_until_up(port):
