@@ -27,6 +27,8 @@
 13. Changing my date never changes what I asked for, who approved it, or what my department has
     already been charged.
 14. A change of date that's refused changes nothing.
+15. Other people's steady work never keeps my approved request from being ordered on its last safe
+    day.
 
 ## Other rules
 - Days are calendar days in UTC. A need-by date can't be in the past, but may be too soon to meet.
@@ -91,7 +93,8 @@
   over, a cent of rounding that depends on how many units came before its own, and that there was
   stock. A hand-out from stock also shows its delivery, its order and that order's price.
 - Admins are trusted to keep rule 6. One can make a token for a manager, and act in their name.
-- A change of role, or the end of a token, also applies to calls that are still being sent.
+- A change of role, or the end of a token, also applies to calls that are still being sent. It waits
+  for writes that have already begun, even those that are waiting for a supplier's turn.
 - The first admin signs in with ADMIN_TOKEN, and no route can change that account.
 - A request has up to 100 items and 100,000 units of each, and a delivery up to 1,000 items. A case
   has up to 100,000 units and costs 0.01 to 1,000,000. A minimum is up to 1,000,000, and a lead time

@@ -21,12 +21,9 @@ For real use, build it with `stet release`, and run that with `DATABASE_URL` and
 listens on `HOST` and `PORT` (127.0.0.1:8080), and `HOSTS` lists the names that it answers to. Any
 number of copies can share a database.
 
-Before you start this in place of a build that doesn't fill requests from stock, stop every copy of
-that one. It would leave requests in the pool beside stock, and the database would then refuse to
-order for them. It won't start again once this build has run.
-
-A build from before dates could be changed can still run beside this one, but it lists an order's
-cases as they were first packed, and not as they'll be handed out.
+Before you start this in place of a build whose writes don't take turns, stop every copy of that
+one. The two wouldn't notice each other's changes, and could leave a request unordered. It won't
+start again once this build has run.
 
 Once it's ready, this takes a request from start to end:
 
@@ -87,6 +84,10 @@ once, except that asking for a token always makes a new one.
 
 ## Limits
 
+- A call has 30 s, including its wait for a turn. On four cores, that's enough to order, close or
+  deliver about **80,000 request lines**. A larger call may get 503 and change nothing, though its
+  message can only say that it may have been done. The daily order has 30 minutes, so it still places
+  a pool that's too large for "order now".
 - On one order, two delivery references are the same if they differ only in the case of A to Z, or in
   spaces, tabs and line breaks (LF and CR) at either end. The second gets 409 `already_recorded`. Any
   other difference makes another delivery, which is charged: `DN 1` and `DN-01` aren't `DN-1`, `é`
@@ -99,6 +100,21 @@ once, except that asking for a token always makes a new one.
   on their way.
 - Surplus that was delivered before the service kept stock isn't stock either, since it may be long
   gone. It still counts as `surplus` in `/charges`.
+
+## While a large order is placed
+
+Writes that concern one supplier take turns, in the order that they came, on any number of copies. So
+an order, a closing or a delivery is never undone by other people's work. Until it's saved:
+
+- Reads are answered at once, and show things as they were before it. Only if many large orders are
+  placed together can a read have to wait for a connection.
+- Decisions, cancels and changes of date for requests that have that supplier's items wait, and then
+  succeed. So do changes to its terms, items, stock and orders. At 20,000 lines that's about 5 s. One
+  that's still waiting after 30 s gets 503, changes nothing, and can be sent again.
+- New requests and other suppliers' writes usually go ahead. But they wait too if they're behind a
+  write that's waiting: one for a request that has both suppliers' items, or an admin's change to
+  accounts or departments, which runs alone. They also wait once a copy has 7 writes under way. That's
+  half of its connections for transactions, so a larger `SQL_POOL` than the default of 16 allows more.
 
 ## What's checked
 
@@ -183,20 +199,26 @@ no time to wait, is only tested.
 - That a change of date leaves what was asked for, the orders and the charges alone, and that one
   that's refused changes nothing. Each history compares the tables before and after.
 - Who may call each route, even if they lose their role or token during the call.
-- Races, retries and crashes.
+- Races, retries and crashes. The database doesn't make transactions serializable, so each write has
+  to take its turn before it reads. turns.tests checks which routes wait, and that writes which wait
+  together end as they would one after another.
+- That other people's writes never undo or refuse a long call, and that reading doesn't wait for it.
+  test/steady_writes.py tries each such call beside every kind of write. slow/busy_day.py, which the
+  gate doesn't run, does so with real pools of 20,000 lines.
 - That an order or a fill takes work in proportion to its lines. test/order_work.py counts the rows
   that Postgres reads, and needs `psql`.
 
-**Size.** On four cores, an order of 20,000 request lines took 4 s, and one of 100,000 took 21 s, of
-the 30 s that a call may take. Beside 300 other suppliers' orders, the larger one used up Postgres's
-default `max_pred_locks_per_transaction`, so some of them failed and were tried again. Filling 50,000
-lines from stock took 11 s in a delivery, and 16 s in closing an order. A date that leaves no time to
-wait takes as long as the order that it places. Once a date has changed in an order, a page of an
-item's cases reads all of that item's requests, which took 40 ms for 20,000.
+**Size.** On four cores, an order of 20,000 request lines took 5 s, closing it 4 s, and delivering it
+5 s. With 80,000 those took 21 s, 16 s and 26 s. "Order now" was refused at 125,000, and a daily order
+of 200,000 took a minute. Filling 50,000 lines from stock took 11 s in a delivery, and 16 s in closing
+an order. A date that leaves no time to wait takes as long as the order that it places. Once a date
+has changed in an order, a page of an item's cases reads all of that item's requests, which took 40 ms
+for 20,000.
 
 ## The code
 
 In src/, pooling, packing, sharing and drawing are the pure rules, and tracing proves that the first
 three fit together. ordering, reviews, filling and stock save what they decide, access says who may
-see what, and database has the tables. The other modules are routes. When a rule changes, change
-model.tests or views.tests with it.
+see what, turns says which writes wait for each other, arrivals has what comes before any route, and
+database has the tables. The other modules are routes. When a rule changes, change model.tests or
+views.tests with it.

@@ -9,6 +9,7 @@ import ./filling
 import ./orders
 import ./replies { Saved, saved }
 import ./reviews
+import ./turns
 
 pub fn add_routes(edit router: http.Router<Credential>) {
   router.change_then("POST /orders/:id/close", close, orders.find)
@@ -22,6 +23,7 @@ fn close(buyer: Buyer, edit tx: Tx, id: Int, closing: Closing) -> Saved {
   claim if succeeds and closing.reorder { filling.fill_pools returned _ }
   claim before reviews.review(_, _) { not closing.reorder or filling.fill_pools returned _ }
 
+  turns.for_order(edit tx, id)
   orders.check_open(edit tx, id)
   supplier_id = row.required(
     tx.execute_one<Int>(

@@ -432,5 +432,7 @@ pub Migrations is db.Schema {
         create index share_rescheduled on share (order_id, item_id) where turn_date is not null
         """,
     ),
+    // An older build doesn't take turns (turns.stet), so it can't run beside this one.
+    db.step("changes_take_turns", "select 1 as changes_take_turns").block_rollback(),
   ]
 }

@@ -15,6 +15,7 @@ import ./orders
 import ./pooling { Demand }
 import ./replies { Saved, saved }
 import ./sharing { Arrival }
+import ./turns
 
 pub fn add_routes(edit router: http.Router<Credential>) {
   router.query("GET /orders/:order_id/deliveries", list_deliveries)
@@ -38,6 +39,7 @@ fn receive(buyer: Buyer, edit tx: Tx, order_id: Int, new: NewDelivery) -> Saved 
   claim if succeeds { filling.fill_pools returned _ }
   claim before receive_line(_, _, _, _, _) { filling.fill_pools never called }
 
+  turns.for_order(edit tx, order_id)
   orders.check_open(edit tx, order_id)
   item_ids = new.lines.map(line => line.item_id)
   error.check(Set.of(item_ids).size == item_ids.size, "An item is listed twice.")

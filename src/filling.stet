@@ -18,12 +18,12 @@ pub fn fill_request(edit tx: Tx, request_id: Int, need_by: Date) {
     from request_line where request_id = {request_id} and unordered > 0 order by item_id
     """)
 
-  fill(edit tx, stock.lock_lots(edit tx, pooled.map(each => each.item_id)), pooled)
+  fill(edit tx, stock.find_lots(edit tx, pooled.map(each => each.item_id)), pooled)
 }
 
 // Fills the pools of those of these items that are in stock.
 pub fn fill_pools(buyer: Buyer, edit tx: Tx, item_ids: [Int]) {
-  lots = stock.lock_lots(edit tx, item_ids)
+  lots = stock.find_lots(edit tx, item_ids)
   if lots.is_empty() { return }
 
   // The `limit` makes Postgres look up each line's request, as it does in ordering.stet.

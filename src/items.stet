@@ -9,6 +9,7 @@ import ./access { Buyer, Credential, Person }
 import ./amounts { CasePrice, CaseSize }
 import ./fields { Name, Paging }
 import ./replies { Saved, saved }
+import ./turns
 
 pub fn add_routes(edit router: http.Router<Credential>) {
   router.query("GET /items", list_items)
@@ -42,6 +43,7 @@ fn list_items(_: Person, edit tx: Tx, filter: Filter, paging: Paging) -> Page<It
 
 // The table's unique key answers 409 if the supplier has an item of that name.
 fn add_item(_: Buyer, edit tx: Tx, supplier_id: Int, new: Details) -> Saved {
+  turns.for_supplier(edit tx, supplier_id)
   saved(error.found(tx.execute_one<Int>("""
     insert into item (supplier_id, name, case_size, case_price, is_available)
     select id, {new.name}, {new.case_size}, {new.case_price}, {new.is_available}
@@ -50,6 +52,7 @@ fn add_item(_: Buyer, edit tx: Tx, supplier_id: Int, new: Details) -> Saved {
 }
 
 fn change_item(_: Buyer, edit tx: Tx, id: Int, patch: http.Patch<Details>) -> Saved {
+  turns.for_item(edit tx, id)
   new = patch.applied_to(error.found(tx.one<Details>("select * from item where id = {id}")))
   tx.execute("""
     update item

@@ -8,8 +8,10 @@ import system
 import server/config
 import server/db { Db, Tx }
 import server/http
+import server/slots { Slots }
 import ./access { Credential, Role }
 import ./accounts
+import ./arrivals { Arrivals }
 import ./cases
 import ./closing
 import ./database
@@ -56,28 +58,35 @@ fn main() {
     fail config.invalid("ADMIN_TOKEN", "it's under 16 bytes, so it could be guessed")
   }
 
-  http_config = http.Config { max_body: 65_536, staff_role: Int(Role.admin) }
+  http_config = http.Config { max_body: arrivals.max_body, staff_role: Int(Role.admin) }
 
   // Check the settings first, since a migration can't be undone.
   http_config.validate(host)
 
-  // Transactions behave as if they ran one at a time, across all copies of the server. So what a
-  // handler has checked is still true when it commits.
-  var opened = db.open_from_settings(db.all_serializable())
+  // Writes may have half of the connections that transactions can use, which is all but two.
+  connections = settings.int("SQL_POOL", min: 1) else 16
+  order = Arrivals { max_writes: max((connections - 2) / 2, 1) }
+
+  // What a handler has checked is still true when it commits because of turns.stet. A serializable
+  // transaction would be run again after a conflict, and a large order would lose every time.
+  var opened = db.open_from_settings(db.all_read_committed())
   opened.migrate<database.Migrations>()
 
   // Up to four cores serve requests. They share what's created above, and the database's
   // connections. Each has its own copy of anything that's created inside this call.
-  cores.each(config.core_count(port), _ => {
-    with Db = opened {
-      http.serve(
-        host,
-        port,
-        http_config,
-        request => access.sign_in(request, admin_token),
-        http.json_errors,
-        add_routes,
-      )
-    }
-  })
+  with Slots = slots.SlotTable.new() {
+    cores.each(config.core_count(port), _ => {
+      with Db = opened {
+        http.serve(
+          host,
+          port,
+          http_config,
+          request => access.sign_in(request, admin_token),
+          http.json_errors,
+          add_routes,
+          order: order,
+        )
+      }
+    })
+  }
 }

@@ -12,6 +12,7 @@ import ./amounts { Money }
 import ./fields { Paging }
 import ./ordering
 import ./replies { Saved, saved }
+import ./turns
 
 pub fn add_routes(edit router: http.Router<Credential>) {
   router.query("GET /orders", list_orders)
@@ -79,6 +80,7 @@ pub fn find(buyer: Buyer, edit tx: Tx, id: Int) -> Order? {
 fn show_order(buyer: Buyer, edit tx: Tx, id: Int) -> Order { error.found(find(buyer, edit tx, id)) }
 
 fn order_now(buyer: Buyer, edit tx: Tx, supplier_id: Int) -> Saved {
+  turns.for_supplier(edit tx, supplier_id)
   terms = error.found(ordering.find_terms(edit tx, supplier_id))
   id = ordering.order_all(buyer, edit tx, supplier_id, terms)
     else fail error.conflict("Nothing is waiting to be ordered.", code: "nothing_to_order")

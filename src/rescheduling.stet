@@ -9,6 +9,7 @@ import ./access { Credential, Person }
 import ./replies { Saved, saved }
 import ./requests { Heading }
 import ./reviews
+import ./turns
 
 pub fn add_routes(edit router: http.Router<Credential>) {
   router.change_then("PATCH /requests/:id", change_date, requests.find)
@@ -29,6 +30,7 @@ fn change_date(person: Person, edit tx: Tx, id: Int, new: NewDate) -> Saved {
     }
   }
 
+  turns.for_request(edit tx, id)
   request = error.found(requests.find(person, edit tx, id))
   Heading { status, need_by, .. } = request.heading.value
   if status is :rejected | :canceled {

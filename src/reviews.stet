@@ -7,33 +7,50 @@ import ./access
 import ./amounts { LeadDays }
 import ./ordering
 import ./pooling
+import ./turns
 
 // Each review is a transaction of its own, which one copy of the server runs. One that was missed
 // while the service was down runs as it starts.
 pub fn run_daily() { access.review_times().when_due(review_on_time) }
 
-fn review_on_time(_: Text, edit tx: Tx, supplier_id: Str) {
-  review(edit tx, supplier_id.to_int() else panic("a supplier's id is a number"))
+// A new supplier is first reviewed tomorrow.
+pub fn begin(edit tx: Tx, supplier_id: Int) {
+  due_at = end_of(time.date(Clock.now()))
+  tx.execute(
+    "insert into {access.reviews()} (supplier_id, due_at) values ({supplier_id}, {due_at})"
+  )
 }
 
-// Orders whatever can't wait for tomorrow, and sets the next review for then.
+fn end_of(day: Date) -> Moment { day.start_of_day() + 24h }
+
+fn review_on_time(_: Text, edit tx: Tx, key: Str) {
+  supplier_id = key.to_int() else panic("a supplier's id is a number")
+  turns.for_supplier(edit tx, supplier_id)
+  today = time.date(Clock.now())
+  ordering.order_due(edit tx, supplier_id, today)
+  tx.execute(
+    "update {access.reviews()} set due_at = {end_of(today)} where supplier_id = {supplier_id}"
+  )
+}
+
+// Orders whatever can't wait for tomorrow, for a change that has the supplier's turn.
 pub fn review(edit tx: Tx, supplier_id: Int) {
   today = time.date(Clock.now())
   ordering.order_due(edit tx, supplier_id, today)
 
-  // This can move the time back, as on a copy whose clock hasn't reached midnight. That's meant:
-  // what it has left waiting is then reviewed again.
+  // On a copy whose clock hasn't reached midnight, this moves the time back, so that what it has
+  // left waiting is reviewed again. It leaves a review that's due alone, since that may have locked
+  // its row and be waiting for this change's turn.
   tx.execute("""
-    insert into {access.reviews()} (supplier_id, due_at)
-    values ({supplier_id}, {today.start_of_day() + 24h})
-    on conflict (supplier_id) do update set due_at = excluded.due_at
+    update {access.reviews()} set due_at = {end_of(today)}
+    where supplier_id = {supplier_id} and due_at > {end_of(today)}
     """)
 }
 
 data Source is Row { supplier_id: Int, lead_days: LeadDays, due_at: Moment }
 
 // Reviews those of a request's suppliers whose next review would be too late for it, once it's
-// approved or has a new date. The other pools aren't read, so such calls seldom conflict.
+// approved or has a new date. The other pools aren't read, so such calls are quick.
 pub fn review_for_request(edit tx: Tx, request_id: Int, need_by: Date) {
   sources = tx.all<Source>("""
     select review.supplier_id, supplier.lead_days, review.due_at

@@ -32,13 +32,11 @@ fn list_stock(_: Buyer, edit tx: Tx, filter: Filter, paging: Paging) -> Page<Sto
 
 data LotOf is Row { item_id: Int, lot: Lot }
 
-// Returns the lots of each of these items that's in stock, oldest first. They're locked in one
-// order, since `withdraw` changes them in any, and calls that want the same items would deadlock.
-pub fn lock_lots(edit tx: Tx, item_ids: [Int]) -> Map<Int, List<Lot>> {
-  rows = tx.all<LotOf>("""
-    select * from lot where item_id = any({item_ids}) and units > 0
-    order by item_id, delivery_id for no key update
-    """)
+// Returns the lots of each of these items that's in stock, oldest first.
+pub fn find_lots(edit tx: Tx, item_ids: [Int]) -> Map<Int, List<Lot>> {
+  rows = tx.all<LotOf>(
+    "select * from lot where item_id = any({item_ids}) and units > 0 order by item_id, delivery_id"
+  )
 
   var lots = Map<Int, List<Lot>>()
   for each in rows { lots.get_or_insert(each.item_id, []).push(each.lot) }

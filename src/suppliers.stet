@@ -11,6 +11,7 @@ import ./amounts { LeadDays, MinimumOrder }
 import ./fields { Name, Paging }
 import ./replies { Saved, saved }
 import ./reviews
+import ./turns
 
 pub fn add_routes(edit router: http.Router<Credential>) {
   router.query("GET /suppliers", list_suppliers)
@@ -33,11 +34,12 @@ fn add_supplier(_: Buyer, edit tx: Tx, new: Details) -> Saved {
     values ({new.name}, {new.lead_days}, {new.minimum_order}) returning id
     """))
 
-  reviews.review(edit tx, id)  // This begins its daily reviews.
+  reviews.begin(edit tx, id)
   saved(id)
 }
 
 fn change_supplier(_: Buyer, edit tx: Tx, id: Int, patch: http.Patch<Details>) -> Saved {
+  turns.for_supplier(edit tx, id)
   new = patch.applied_to(error.found(tx.one<Details>("select * from supplier where id = {id}")))
   tx.execute("""
     update supplier

@@ -13,6 +13,7 @@ import ./drawing
 import ./fields { Name, Paging }
 import ./replies { Saved, saved }
 import ./stock { Withdrawal }
+import ./turns
 
 pub fn add_routes(edit router: http.Router<Credential>) {
   router.query("GET /write-offs", list_write_offs)
@@ -28,7 +29,8 @@ fn write_off(buyer: Buyer, edit tx: Tx, new: NewWriteOff) -> Saved {
   found = tx.one<Int>("select id from item where id = {new.item_id}")
   item_id = error.check_field("item_id", found, "isn't an item")
 
-  var lots = stock.lock_lots(edit tx, [item_id]).swap_remove(item_id) else []
+  turns.for_item(edit tx, item_id)
+  var lots = stock.find_lots(edit tx, [item_id]).swap_remove(item_id) else []
   parts = drawing.draw(edit lots, new.units).filter(part => part.units > 0)
   if parts.sum(part => part.units) < new.units {
     fail error.conflict("That's more than is in stock.", code: "more_than_in_stock")
