@@ -2,7 +2,7 @@
 import ./helpers { Office, approved, ask, deliver, open_office, order_now }
 
 // `refusal` is what the route answers a member of Biology's staff, or none if it lets them.
-pub data Write { route: Str, path: Str, body: Str = "\{}", refusal: Int? = 403 }
+pub data Write { route: Text, path: Text, body: Text = "\{}", refusal: Int? = 403 }
 
 // An admin in Art may send any of these, after `prepare_writes`.
 pub const writes: List<Write> = [
