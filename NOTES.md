@@ -29,6 +29,7 @@
 14. A change of date that's refused changes nothing.
 15. Other people's steady work never keeps my approved request from being ordered on its last safe
     day.
+16. A call with a field that its route doesn't take is refused, and changes nothing.
 
 ## Other rules
 - Days are calendar days in UTC. A need-by date can't be in the past, but may be too soon to meet.

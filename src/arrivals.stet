@@ -1,5 +1,6 @@
 // What happens to every call but a health check, before its route runs.
 import error
+import json { Json }
 import server/http
 import server/slots
 import ./access { Credential }
@@ -16,13 +17,28 @@ pub Arrivals is http.Order<Credential> {
   ) -> http.Response {
     arrived.require_path()
     route = arrived.require_route()
-    if not route.writes { return arrived.run(steps, route) }
-
     arrived.require_caller()
-    arrived.read_body(steps, max_body)  // so that a slow client doesn't keep others waiting
+    arrived.read_body(steps, max_body)  // before its slot, so a slow client keeps nobody waiting
+    if not takes_body("{route.method} {arrived.pattern(route)}") and not arrived.body().is_empty() {
+      _ = arrived.request().any_sent().json_strict<NoFields>()
+    }
+
+    if not route.writes { return arrived.run(steps, route) }
     slots.run_when_free("writes", () => @max_writes, 30s, () => arrived.run(steps, route))
       else fail error.unavailable("too many writes are waiting")
   }
 }
 
 pub const max_body = 65_536
+
+// ## Bodies
+
+data NoFields is Json {}
+
+// The library refuses an unknown field in a body that a handler reads, but ignores any other body.
+fn takes_body(route: Str) -> Bool {
+  route is "POST /departments" | "POST /accounts" | "PATCH /accounts/:id" | "POST /suppliers"
+    | "PATCH /suppliers/:id" | "POST /suppliers/:supplier_id/items" | "PATCH /items/:id"
+    | "POST /requests" | "PATCH /requests/:id" | "POST /orders/:order_id/deliveries"
+    | "POST /orders/:id/close" | "POST /write-offs"
+}
