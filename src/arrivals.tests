@@ -2,7 +2,8 @@ import keys { KeyChecks }
 import server/scenarios { TestClient, anonymous, served_routes }
 import server/test_db
 import ./helpers {
-  Office, add_person, admin, ask, open_office, set_minimum, test_keys, with_server,
+  Office, add_person, admin, approved, ask, deliver, listed, open_office, open_with_seven_ordered,
+  progress, set_minimum, test_keys, with_server,
 }
 import ./writes { Write, prepare_writes, writes }
 
@@ -80,5 +81,41 @@ test "every route refuses a field that it doesn't take, and a body that isn't an
     for body in ["junk", " ", "null", "[]", "0", `""`, `{}{}`, "{call.body} junk"] {
       expect ada.call(call.method(), call.path, body).status() == 400
     }
+  })
+}
+
+// ## Filters
+
+test "a filter that's mistyped, empty or backward is refused, and doesn't give the wrong bill" {
+  with_server(() => {
+    Office { bea, pens, .. } = open_with_seven_ordered()
+    expect deliver(bea, 1, "A", [(pens, 12)]).status() == 201
+    for path in [
+      "/charges?form=2030-01-01",
+      "/charges?from=&to=",
+      "/charges?department_id=1",
+      "/charges?from=2030-01-02&to=2030-01-01",
+      "/hand-outs?delivery=1",
+      "/hand-outs?delivery_id=",
+      "/hand-outs?from=2030-01-02&to=2030-01-01",
+      "/requests?state=rejected",
+    ] {
+      expect bea.get(path).status() == 400
+    }
+
+    today = bea.get("/charges?from=2027-03-01&to=2027-03-01")
+    expect today.text_at("departments.0.department") == "Art"
+      and today.json_at("departments.0.total") == "17.50"
+    expect listed(bea, "/hand-outs?after=&limit=1", ["requester", "units"]) == ["ann 7"]
+    expect anonymous().get("/healthz?x=1").status() == 200
+  })
+}
+
+test "a cancel that names an item in its query is refused" {
+  with_server(() => {
+    Office { ann, pens, paper, .. } = open_office()
+    id = approved(ann, "2027-03-31", [(pens, 7), (paper, 3)])
+    expect ann.post("/requests/{id}/cancel?item_id={pens}", "").status() == 400
+    expect progress(id) == [7, 0, 0]
   })
 }
