@@ -119,3 +119,89 @@ test "a cancel that names an item in its query is refused" {
     expect progress(id) == [7, 0, 0]
   })
 }
+
+// Each of these is what some route takes, with a value that fits, or a slip that none takes.
+const parameters: List<(Str, Str)> = [
+  ("limit", "1"),
+  ("after", ""),
+  ("status", "open"),
+  ("status", "approved"),
+  ("supplier_id", "1"),
+  ("item_id", "1"),
+  ("delivery_id", "1"),
+  ("department_id", "1"),
+  ("request_id", "1"),
+  ("from_stock", "true"),
+  ("from", "2027-03-01"),
+  ("to", "2027-03-01"),
+  ("form", "2027-03-01"),
+  ("From", "2027-03-01"),
+  ("id", "1"),
+  ("name", "Art"),
+]
+
+// README.md's table of routes gives these. A list also takes `after` and `limit`.
+table filters_in_readme(route: Str) -> Str {
+  "GET /items"      => "supplier_id"
+  "GET /requests"   => "status"
+  "GET /orders"     => "supplier_id status"
+  "GET /hand-outs"  => "delivery_id department_id request_id from_stock from to"
+  "GET /charges"    => "from to"
+  "GET /stock"      => "supplier_id"
+  "GET /write-offs" => "item_id"
+  else              => ""
+}
+
+test "every route either goes by a query parameter or refuses it by name" {
+  for_every_call((ada, call) => {
+    is_list = call.method() == "GET" and ada.get(call.path).body.starts_with(`{"items":`)
+    for (name, value) in parameters {
+      is_taken =
+        filters_in_readme(call.route).words().has(name) or (is_list and name is "after" | "limit")
+      fits = is_taken and (name != "status" or (value == "open") == (call.path == "/orders"))
+
+      // Only a route that reads a parameter can tell that junk doesn't fit it.
+      for query in ["{name}={value}", "{name}=junk", "{name}=", "{name}"] {
+        reply = ada.call(call.method(), "{call.path}?{query}", call.body)
+        if fits and (query == "{name}={value}" or query == "after") {
+          expect reply.status() == 200
+            and (name != "after" or reply.body == ada.get(call.path).body)
+        } else {
+          expect reply.status() == 400 and reply.text_at("error").starts_with(name)
+        }
+      }
+    }
+
+    expect anonymous().call(call.method(), "{call.path}?form=1", call.body).status() == 401
+  })
+}
+
+test "every route that takes a period refuses it just if it ends before it begins" {
+  dates = ["0001-01-01", "2027-02-28", "2027-03-01", "2027-03-02", "9999-12-31"]
+  for_every_call((ada, call) => {
+    if not filters_in_readme(call.route).words().has("from") { return }
+    for first, from in dates {
+      for last, to in dates {
+        expect ada.get("{call.path}?to={to}&from={from}").status()
+          == if first <= last { 200 } else { 400 }
+      }
+    }
+  })
+}
+
+test "a parameter is known by its decoded name, wherever it is in the query" {
+  with_server(() => {
+    for query in ["", "&", "fro%6D=2027-03-01", "&from=2027-03-01&"] {
+      expect admin().get("/charges?{query}").status() == 200
+    }
+
+    for query in [
+      "from=2027-03-01&x=1", "=1", "%ff", "%zz", "from+=2027-03-01", "?from=2027-03-01",
+    ] {
+      expect admin().get("/charges?{query}").status() == 400
+    }
+
+    expect admin().call("HEAD", "/items?limit=1", "").status() == 200
+    expect admin().call("HEAD", "/items?limits=1", "").status() == 400
+  })
+}
