@@ -29,7 +29,7 @@
 14. A change of date that's refused changes nothing.
 15. Other people's steady work never keeps my approved request from being ordered on its last safe
     day.
-16. A call with a field that its route doesn't take is refused, and changes nothing.
+16. A call with a field or a filter that its route doesn't take is refused, and changes nothing.
 
 ## Other rules
 - Days are calendar days in UTC. A need-by date can't be in the past, but may be too soon to meet.
@@ -96,6 +96,8 @@
 - Admins are trusted to keep rule 6. One can make a token for a manager, and act in their name.
 - A change of role, or the end of a token, also applies to calls that are still being sent. It waits
   for writes that have already begun, even those that are waiting for a supplier's turn.
+- A query parameter or a body that a route doesn't take gets 400 once the caller is signed in, even if
+  the call would otherwise get 404, or 403 for not being a buyer.
 - The first admin signs in with ADMIN_TOKEN, and no route can change that account.
 - A request has up to 100 items and 100,000 units of each, and a delivery up to 1,000 items. A case
   has up to 100,000 units and costs 0.01 to 1,000,000. A minimum is up to 1,000,000, and a lead time

@@ -83,7 +83,9 @@ A list has up to 100 `items`, or `limit`. For more, pass its `next` as `after`. 
 once, except that asking for a token always makes a new one.
 
 A route with no fields, which includes every `GET` but `/healthz`, takes no body or `{}`. Any other
-body gets 400, as an unknown field does on the other routes.
+body gets 400, as an unknown field does on the other routes. So does a query parameter that the route
+doesn't take, a filter that's empty, and a `from` that's after `to`. An empty `after` asks for the
+first page.
 
 ## Limits
 
@@ -202,8 +204,8 @@ no time to wait, is only tested.
 - That a change of date leaves what was asked for, the orders and the charges alone, and that one
   that's refused changes nothing. Each history compares the tables before and after.
 - Who may call each route, even if they lose their role or token during the call.
-- That a field which a route doesn't take gets 400, and changes nothing. arrivals.tests tries every
-  route.
+- That a field or a filter which a route doesn't take gets 400, and changes nothing. arrivals.tests
+  tries every route.
 - Races, retries and crashes. The database doesn't make transactions serializable, so each write has
   to take its turn before it reads. turns.tests checks which routes wait, and that writes which wait
   together end as they would one after another.

@@ -1,6 +1,7 @@
 // What happens to every call but a health check, before its route runs.
 import error
 import json { Json }
+import url
 import server/http
 import server/slots
 import ./access { Credential }
@@ -19,7 +20,9 @@ pub Arrivals is http.Order<Credential> {
     route = arrived.require_route()
     arrived.require_caller()
     arrived.read_body(steps, max_body)  // before its slot, so a slow client keeps nobody waiting
-    if not takes_body("{route.method} {arrived.pattern(route)}") and not arrived.body().is_empty() {
+    pattern = arrived.pattern(route)
+    check_query(arrived.request(), if route.writes { "" } else { parameters_of(pattern) })
+    if not takes_body("{route.method} {pattern}") and not arrived.body().is_empty() {
       _ = arrived.request().any_sent().json_strict<NoFields>()
     }
 
@@ -41,4 +44,35 @@ fn takes_body(route: Str) -> Bool {
     | "PATCH /suppliers/:id" | "POST /suppliers/:supplier_id/items" | "PATCH /items/:id"
     | "POST /requests" | "PATCH /requests/:id" | "POST /orders/:order_id/deliveries"
     | "POST /orders/:id/close" | "POST /write-offs"
+}
+
+// ## Queries
+
+// What each route that reads takes from the query string. A write takes nothing.
+table parameters_of(pattern: Str) -> Str {
+  "/departments" or "/accounts" or "/suppliers" or "/waiting" => "after limit"
+  "/orders/:order_id/deliveries"           => "after limit"
+  "/orders/:order_id/items/:item_id/cases" => "after limit"
+  "/items" or "/stock"                     => "after limit supplier_id"
+  "/requests"                              => "after limit status"
+  "/orders"                                => "after limit status supplier_id"
+  "/write-offs"                            => "after limit item_id"
+  "/hand-outs"                             => "after limit from to delivery_id department_id request_id from_stock"
+  "/charges"                               => "from to"
+  else                                     => ""
+}
+
+// The library would ignore a parameter that's unknown or empty.
+fn check_query(request: http.Request, known: Str) {
+  (_, query) = request.target().cut('?')
+  for parameter in url.parse_query(query else "") {
+    if not known.words().has(parameter.name) {
+      refusal = error.bad_request("isn't a parameter of this route", code: "unknown_name")
+      fail error.with_field(refusal, parameter.name)
+    }
+
+    if parameter.value.is_empty() and parameter.name != "after" {
+      fail error.with_field(error.bad_request("can't be empty"), parameter.name)
+    }
+  }
 }

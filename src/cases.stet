@@ -21,7 +21,7 @@ data Case is Json { number: Int, contents: List<Content>, surplus: Int }
 
 // Cases aren't rows, so they're paged by their numbers.
 type PageSize = Int where 1 <= it <= 100
-data Wanted is http.Query { after: Size = 0, limit: PageSize = 100 }
+data Wanted is http.Query { after: Size? = none, limit: PageSize = 100 }
 
 data Line is Row { cases: Int, case_size: CaseSize, surplus: Int, received: Int }
 data Run is Row { first_unit: Int, content: Content }
@@ -36,9 +36,10 @@ fn list_cases(
   line = error.found(
     tx.one<Line>("select * from order_line where order_id = {order_id} and item_id = {item_id}")
   )
-  if wanted.after >= line.cases { return Page { items: [], next: none } }
+  after = wanted.after else 0
+  if after >= line.cases { return Page { items: [], next: none } }
 
-  last = min(wanted.after + wanted.limit, line.cases)
+  last = min(after + wanted.limit, line.cases)
   places = find_places(buyer, edit tx, order_id, item_id, line.received)
   runs = tx.all<Run>("""
     select place.*, person.name as requester, department.name as department
@@ -47,12 +48,12 @@ fn list_cases(
       join {access.names()} person on person.id = request.requester_id
       join department on department.id = request.department_id
     where place.first_unit < {last * line.case_size}
-      and place.first_unit + place.units > {wanted.after * line.case_size}
+      and place.first_unit + place.units > {after * line.case_size}
     order by place.first_unit
     """)
 
   var items = List<Case>()
-  for number in wanted.after + 1..=last { items.push(line.case(runs, number)) }
+  for number in after + 1..=last { items.push(line.case(runs, number)) }
   Page { items, next: if last < line.cases { "{last}" } else { none } }
 }
 

@@ -19,6 +19,7 @@ pub fn add_routes(edit router: http.Router<Credential>) {
 
 // The days to report on, including both ends. What comes from stock counts on the day that it left.
 data Period is http.Query { from: Date? = none, to: Date? = none }
+  where not (from is some(first) and to is some(last) and first > last), "from can't be after to"
 
 fn Period.covers(self) -> sql.Fragment<Period> {
   """
