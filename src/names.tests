@@ -1,8 +1,10 @@
 // Departments, suppliers and one supplier's items each need a name of their own.
 import json
 import keys { KeyChecks }
+import random
 import sql
-import server/scenarios { Reply }
+import tasks
+import server/scenarios { Reply, wait }
 import server/test_db
 import ./database { Migrations }
 import ./helpers {
@@ -81,5 +83,97 @@ test "near copies that an older build saved stay as they are, and can be used" {
 
     expect add(:department, "ART").text_at("code") == "name_taken"
     expect add(:item, "PENS").status() == 409
+  })
+}
+
+// ## Any spelling
+
+// Spellings in one row are the same name, and no others are.
+const spellings: List<List<Str>> = [
+  ["Art", "art", "ART", " Art", "aRt\t", "\r\nart \n"],
+  ["Acme", "acme", "ACME "],
+  ["Pens", "pens", " PENS"],
+  ["A rt", "a RT"],
+  ["A  rt"],
+  ["Art\u{a0}", "ART\u{a0} "],
+  ["Été", "ÉTé"],
+  ["été"],
+  ["The quick brown fox jumps over a lazy dog", "THE QUICK BROWN FOX JUMPS OVER A LAZY DOG"],
+]
+
+fn is_same_name(a: Str, b: Str) -> Bool { spellings.any(row => row.has(a) and row.has(b)) }
+
+fn names_of(kind: Kind) -> List<Text> {
+  reply = admin().get(path_of(kind))
+  List.filled_by(reply.int_at("items.size"), at => reply.text_at("items.{at}.name"))
+}
+
+// This begins with two near copies, so it also renames each of those, in either order.
+test "a name is refused just if it's new to its owner and another has it, in any spelling" {
+  set_time_limit(5m)
+  kind = each(Kind.all)
+  var rng = random.new(each(0..4))
+  all_spellings = spellings.flat_map(row => row)
+  with_near_copies(() => {
+    var names = names_of(kind), ids: List<Int> = [1, 2]
+    as_for_exact_copy = add(kind, names[0]).body
+    for _ in 0..60 {
+      name = all_spellings[rng.below(all_spellings.size)]
+      renamed: Int? = if kind != :department and rng.chance(0.6) {
+        rng.below(ids.size)
+      } else {
+        none
+      }
+
+      reply = if renamed is some(at) { rename(kind, ids[at], name) } else { add(kind, name) }
+
+      var others = copy names
+      is_unchanged = renamed is some(at) and others.remove(at) == name
+      if not is_unchanged and others.any(other => is_same_name(other, name)) {
+        expect reply.status() == 409 and reply.body == as_for_exact_copy
+      } else if renamed is some(at) {
+        expect reply.status() == 200
+        names[at] = name
+      } else {
+        expect reply.status() == 201
+        ids.push(reply.int_at("id"))
+        names.push(name)
+      }
+
+      expect names_of(kind) == names
+    }
+  })
+}
+
+test "either of two old near copies keeps their name taken, even from the other" {
+  (kind, name) = each((Kind.supplier, "ACME"), (Kind.item, "PENS"))
+  (first, second) = each((1, 2), (2, 1))
+  with_near_copies(() => {
+    expect rename(kind, first, names_of(kind)[first - 1]).status() == 200
+    expect rename(kind, first, name).status() == 409
+    expect rename(kind, first, "Other").status() == 200
+    expect add(kind, name).status() == 409
+    expect rename(kind, second, name).status() == 200
+  })
+}
+
+test "of several spellings that come at once, just one is saved" {
+  kind = each(Kind.all)
+  delay = 500us * each(0..4)
+  with_near_copies(() => {
+    as_for_exact_copy = add(kind, names_of(kind)[0]).body
+    replies = tasks.map_index(4, i => {
+      wait(delay * i)
+      name = ["Law", "law", " LAW", "lAw "][i]
+      if kind != :department and i % 2 == 0 {
+        rename(kind, 1 + i / 2, name)
+      } else {
+        add(kind, name)
+      }
+    })
+
+    expect replies.count(reply => reply.status() is 200 | 201) == 1
+    expect replies.count(reply => reply.status() == 409 and reply.body == as_for_exact_copy) == 3
+    expect names_of(kind).count(name => name.trim().lower_ascii() == "law") == 1
   })
 }
