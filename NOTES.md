@@ -30,6 +30,8 @@
 15. Other people's steady work never keeps my approved request from being ordered on its last safe
     day.
 16. A call with a field or a filter that its route doesn't take is refused, and changes nothing.
+17. No department, supplier or supplier's item is given a name that differs from another's only in
+    the case of A to Z, or in the spaces around it.
 
 ## Other rules
 - Days are calendar days in UTC. A need-by date can't be in the past, but may be too soon to meet.
@@ -76,6 +78,10 @@
   can't be corrected once it's recorded.
 - A reference is shown as it was typed. Notes that were recorded twice before rule 7 stay as they
   are, with their charges, and new ones are compared with them.
+- A name is shown as it was typed, and a supplier or an item can be renamed to another spelling of its
+  own. People's names may repeat.
+- Names that were saved as near copies before rule 17 stay, and can be used. A change that leaves such
+  a name alone is accepted, but it can't be given another spelling while its near copy has the name.
 - A request can be canceled once, while any of it is unordered or on order. That drops what's
   unordered. What's on order stays on the waiting list, is handed out in its turn and is charged, and
   is dropped if its order is closed.

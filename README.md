@@ -97,6 +97,8 @@ first page.
   spaces, tabs and line breaks (LF and CR) at either end. The second gets 409 `already_recorded`. Any
   other difference makes another delivery, which is charged: `DN 1` and `DN-01` aren't `DN-1`, `é`
   isn't `É`, and a no-break space isn't a space.
+- The names of departments, of suppliers and of one supplier's items are compared in the same way, and
+  one that's taken gets 409. Near copies that were saved before that aren't merged.
 - If a supplier has no available item at all, an order's minimum is made up with whichever of the
   order's discontinued items costs least to add. So two pens can still become 100 cases.
 - A change of date needs no approval, and who made it isn't saved. So a requester can have an approved
@@ -187,6 +189,7 @@ no time to wait, is only tested.
   off add up to it, in units and to the cent, and what has left stock is never edited or deleted.
 - A delivery's units and charges add up, a new one's reference isn't the same as another on its
   order, and a hand-out is never edited.
+- A new or changed name of a department, a supplier or a supplier's item isn't the same as another's.
 - Every supplier has a time for its next review.
 
 **Only tested:**

@@ -434,5 +434,70 @@ pub Migrations is db.Schema {
     ),
     // An older build doesn't take turns (turns.stet), so it can't run beside this one.
     db.step("changes_take_turns", "select 1 as changes_take_turns").block_rollback(),
+    // Names are compared as delivery references are, since `lower` changes only A to Z in the
+    // collation "C". `is_old_repeat` marks a department whose name an earlier one already had.
+    db.step(
+      "department_name_is_its_own",
+      """
+        alter table department add is_old_repeat boolean not null default false;
+        update department set is_old_repeat = true where id not in (
+          select min(id) from department group by lower(btrim(name, E' \\t\\n\\r') collate "C"));
+        create unique index department_name_is_its_own
+          on department (lower(btrim(name, E' \\t\\n\\r') collate "C")) where not is_old_repeat
+        """,
+    ),
+    // Suppliers and items can be renamed, so such an index could be left without an old name that's
+    // still in use. These rules answer as the tables' unique keys do for an exact copy.
+    db.step(
+      "index_names",
+      """
+        create index supplier_by_name on supplier (lower(btrim(name, E' \\t\\n\\r') collate "C"));
+        create index item_by_name on item (supplier_id, lower(btrim(name, E' \\t\\n\\r') collate "C"))
+        """,
+    ),
+    db_rules.on_insert(
+      "new_supplier_name_is_its_own",
+      "supplier",
+      """
+        not exists (
+          select 1 from supplier other where other.id <> new.id
+            and lower(btrim(other.name, E' \\t\\n\\r') collate "C")
+              = lower(btrim(new.name, E' \\t\\n\\r') collate "C"))
+        """,
+      message: "it already exists",
+    ),
+    db_rules.on_update(
+      "changed_supplier_name_is_its_own",
+      "supplier",
+      """
+        new.name = old.name or not exists (
+          select 1 from supplier other where other.id <> new.id
+            and lower(btrim(other.name, E' \\t\\n\\r') collate "C")
+              = lower(btrim(new.name, E' \\t\\n\\r') collate "C"))
+        """,
+      message: "it already exists",
+    ),
+    db_rules.on_insert(
+      "new_item_name_is_its_own",
+      "item",
+      """
+        not exists (
+          select 1 from item other where other.id <> new.id and other.supplier_id = new.supplier_id
+            and lower(btrim(other.name, E' \\t\\n\\r') collate "C")
+              = lower(btrim(new.name, E' \\t\\n\\r') collate "C"))
+        """,
+      message: "it already exists",
+    ),
+    db_rules.on_update(
+      "changed_item_name_is_its_own",
+      "item",
+      """
+        new.name = old.name or not exists (
+          select 1 from item other where other.id <> new.id and other.supplier_id = new.supplier_id
+            and lower(btrim(other.name, E' \\t\\n\\r') collate "C")
+              = lower(btrim(new.name, E' \\t\\n\\r') collate "C"))
+        """,
+      message: "it already exists",
+    ),
   ]
 }

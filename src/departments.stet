@@ -24,7 +24,7 @@ fn list_departments(_: Person, edit tx: Tx, paging: Paging) -> Page<Department> 
 
 fn add_department(_: Admin, edit tx: Tx, new: NewDepartment) -> Saved {
   id = tx.execute_one<Int>(
-    "insert into department (name) values ({new.name}) on conflict (name) do nothing returning id"
+    "insert into department (name) values ({new.name}) on conflict do nothing returning id"
   ) else fail error.conflict("Another department has that name.", code: "name_taken")
   saved(id)
 }

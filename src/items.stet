@@ -41,7 +41,8 @@ fn list_items(_: Person, edit tx: Tx, filter: Filter, paging: Paging) -> Page<It
   tx.page<Item>(items, "id", paging.page())
 }
 
-// The table's unique key answers 409 if the supplier has an item of that name.
+// The database answers 409 if the supplier has an item of that name, as it does for a change of
+// name.
 fn add_item(_: Buyer, edit tx: Tx, supplier_id: Int, new: Details) -> Saved {
   turns.for_supplier(edit tx, supplier_id)
   saved(error.found(tx.execute_one<Int>("""

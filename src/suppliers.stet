@@ -27,7 +27,7 @@ fn list_suppliers(_: Person, edit tx: Tx, paging: Paging) -> Page<Supplier> {
   tx.page<Supplier>(suppliers, "id", paging.page())
 }
 
-// The table's unique key answers 409 if the name is taken.
+// The database answers 409 if the name is taken, as it does for a change of name.
 fn add_supplier(_: Buyer, edit tx: Tx, new: Details) -> Saved {
   id = row.required(tx.execute_one<Int>("""
     insert into supplier (name, lead_days, minimum_order)
