@@ -1,8 +1,8 @@
 # Notes
 
 ## Open questions about the spec
-- May an overdue request be sent the date that it already has? That date "is accepted too", but a
-  date before today gets 400. For now it gets 400.
+- May one of two old near copies be given another spelling, as `pens` to `PENS` beside `Pens`? It's
+  "another spelling of its own name", but also the other's name. For now rule 17 wins, and it gets 409.
 
 ## What must always hold
 1. Every order is for whole cases and meets the supplier's minimum, and each of its units is either
@@ -88,6 +88,7 @@
 - A request's need-by date can be changed while it's undecided or approved, and any of it is
   unordered or on order. It needs no new approval, even if the approver has since moved or lost their
   role. Otherwise the answer is 409 `nothing_to_change`, even for a date that has passed.
+- A date before today is always refused, even if it's the one that an overdue request already has.
 - Each delivery goes by the dates as they are when it's recorded, so a request can gain or lose its
   turn in an order that's already placed. Earlier hand-outs stand, and show the new date.
 - An item that's no longer available can't be asked for, but earlier requests for it are still
