@@ -1,10 +1,12 @@
 // What happens to every call but a health check, before its route runs.
 import error
-import json { Json }
+import json
 import url
 import server/http
 import server/slots
 import ./access { Credential }
+
+pub const max_body = 65_536
 
 // A write keeps its connection to the database while it waits for its turn. So only `max_writes`
 // begin at once, on all cores together, and the other connections are left for reads and reviews.
@@ -22,9 +24,7 @@ pub Arrivals is http.Order<Credential> {
     arrived.read_body(steps, max_body)  // before its slot, so a slow client keeps nobody waiting
     pattern = arrived.pattern(route)
     check_query(arrived.request(), if route.writes { "" } else { parameters_of(pattern) })
-    if not takes_body("{route.method} {pattern}") and not arrived.body().is_empty() {
-      _ = arrived.request().any_sent().json_strict<NoFields>()
-    }
+    if not takes_body("{route.method} {pattern}") { check_no_fields(arrived.body()) }
 
     if not route.writes { return arrived.run(steps, route) }
     slots.run_when_free("writes", () => @max_writes, 30s, () => arrived.run(steps, route))
@@ -32,11 +32,7 @@ pub Arrivals is http.Order<Credential> {
   }
 }
 
-pub const max_body = 65_536
-
 // ## Bodies
-
-data NoFields is Json {}
 
 // The library refuses an unknown field in a body that a handler reads, but ignores any other body.
 fn takes_body(route: Str) -> Bool {
@@ -46,11 +42,21 @@ fn takes_body(route: Str) -> Bool {
     | "POST /orders/:id/close" | "POST /write-offs"
 }
 
+fn check_no_fields(body: [u8]) {
+  if body.is_empty() { return }
+  fields = json.try_decode<Map<Text, json.RawJson>>(body.utf8_lossy())
+    else fail error.bad_request("This route takes no body, or an empty JSON object.")
+  if fields.keys().first() is some(name) {
+    fail error.with_field(error.bad_request("isn't a known field", code: "unknown_name"), name)
+  }
+}
+
 // ## Queries
 
 // What each route that reads takes from the query string. A write takes nothing.
 table parameters_of(pattern: Str) -> Str {
-  "/departments" or "/accounts" or "/suppliers" or "/waiting" => "after limit"
+  "/departments" or "/accounts"            => "after limit"
+  "/suppliers" or "/waiting"               => "after limit"
   "/orders/:order_id/deliveries"           => "after limit"
   "/orders/:order_id/items/:item_id/cases" => "after limit"
   "/items" or "/stock"                     => "after limit supplier_id"
