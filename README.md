@@ -91,8 +91,8 @@ first page.
 
 - A call has 30 s, including its wait for a turn. On four cores, that's enough to order, close or
   deliver about **80,000 request lines**. A larger call may get 503 and change nothing, though its
-  message can only say that it may have been done. The daily order has 30 minutes, so it still places
-  a pool that's too large for "order now".
+  message can only say that it may have been done. The daily order isn't held to 30 s, so it can
+  still place a pool that's too large for "order now".
 - On one order, two delivery references are the same if they differ only in the case of A to Z, or in
   spaces, tabs and line breaks (LF and CR) at either end. The second gets 409 `already_recorded`. Any
   other difference makes another delivery, which is charged: `DN 1` and `DN-01` aren't `DN-1`, `é`

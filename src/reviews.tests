@@ -1,6 +1,7 @@
 import keys { KeyChecks }
 import tasks
 import server/scenarios { becomes_true, consistently, day, kill, move_clock, start, wait }
+import server/test_db
 import ./helpers {
   Office, act, add_item, add_supplier, admin, approved, ask, open_office, progress, test_keys,
   with_server,
@@ -84,5 +85,20 @@ test "approvals that race the midnight review are ordered once, whatever crashes
 
     for id in ids { _ = act(meg, "approve", id) }  // An approval may have been lost.
     expect becomes_true(1m, () => ids.map(progress) == [[0, 3, 0], [0, 4, 0]])
+  })
+}
+
+test "what's approved on a copy whose clock is behind another's is still ordered at midnight" {
+  with_server(() => {
+    Office { ann, pens, .. } = open_office()
+    with db.Pool = db.new_pool(), db.Db = test_db.of_scene() {
+      // as the other would
+      _ = db.execute("update review set due_at = due_at + interval '24 hours'")
+    }
+
+    id = approved(ann, "2027-03-07", [(pens, 1)])
+    expect progress(id) == [1, 0, 0]
+    move_clock(15h)
+    expect becomes_true(10s, () => progress(id) == [0, 1, 0])
   })
 }

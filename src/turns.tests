@@ -115,6 +115,17 @@ test "the daily review waits its turn, and goes by what was saved before it" {
   })
 }
 
+test "an urgent approval that's ahead of the daily review doesn't wait for it" {
+  with_server(() => {
+    Office { ann, meg, pens, paper, .. } = open_office()
+    (due, urgent) = (approved(ann, "2027-03-07", [(pens, 1)]), ask(ann, "2027-03-02", [(paper, 1)]))
+    move_clock(14h + 59m)
+    wait(time.date(Clock.now()).start_of_day() + day - 200ms - Clock.now())
+    expect while_acme_is_busy(() => act(meg, "approve", urgent.int_at("id")).status()) == 200
+    expect progress(due) == [0, 1, 0] and listed(admin(), "/orders", ["id"]) == ["1"]
+  })
+}
+
 // ## Accounts
 
 test "a manager who's demoted while an approval waits loses their role only after it" {
