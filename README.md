@@ -7,7 +7,7 @@ Staff submit requests, and their managers approve them. Approved lines wait in t
 for more demand. On an item's first *last safe day* (a need-by date, less the supplier's lead time)
 the service orders that item for everyone who wants it. Each delivery is then shared out by need-by
 date, and charged to the departments that got it. What's left over is kept as stock, which fills
-approved requests before anything more is bought. NOTES.md has the finer rules and the open questions.
+approved requests before anything more is bought. NOTES.md has the finer rules.
 
 ## Running it
 
