@@ -2,8 +2,8 @@ import keys { KeyChecks }
 import server/scenarios { TestClient, anonymous, served_routes }
 import server/test_db
 import ./helpers {
-  Office, add_person, admin, approved, ask, deliver, listed, open_office, open_with_seven_ordered,
-  progress, set_minimum, test_keys, with_server,
+  Office, act, add_person, admin, approved, ask, deliver, listed, open_office,
+  open_with_seven_ordered, progress, set_minimum, test_keys, with_server,
 }
 import ./writes { Write, prepare_writes, writes }
 
@@ -203,5 +203,32 @@ test "a parameter is known by its decoded name, wherever it is in the query" {
 
     expect admin().call("HEAD", "/items?limit=1", "").status() == 200
     expect admin().call("HEAD", "/items?limits=1", "").status() == 400
+  })
+}
+
+// ## Which refusal comes first
+
+test "what a route doesn't take is refused ahead of a 403 or a 404, except on an admin's route" {
+  with_server(() => {
+    ann = open_office().ann
+    expect ann.get("/orders?supplier=1").status() == 400
+    expect ann.get("/orders?supplier_id=1").status() == 403
+    expect ann.post("/requests/999/cancel", `{"item_id":1}`).status() == 400
+    expect ann.post("/requests/999/cancel", "").status() == 404
+    expect ann.get("/accounts?x=1").status() == 403
+  })
+}
+
+test "a body that's refused doesn't use up its idempotency key" {
+  with_server(() => {
+    Office { ann, pens, .. } = open_office()
+    id = approved(ann, "2027-03-31", [(pens, 7)])
+    retrying = ann.with_header("idempotency-key", "k")
+    expect retrying.post("/requests/{id}/cancel", `{"item_id":1}`).status() == 400
+    for _ in 0..2 { expect act(retrying, "cancel", id).status() == 200 }
+
+    again = act(ann, "cancel", id)
+    expect again.status() == 409 and again.text_at("code") == "nothing_to_cancel"
+    expect progress(id) == [0, 0, 7]
   })
 }

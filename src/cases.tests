@@ -2,7 +2,7 @@ import keys { KeyChecks }
 import server/scenarios { Reply }
 import ./helpers {
   Office, admin, approved, close_order, deliver, listed, open_office, order_now, reschedule,
-  test_keys, with_server,
+  set_minimum, test_keys, with_server,
 }
 
 with scenarios
@@ -110,6 +110,38 @@ test "a closed order's cases stay as they were when it was closed" {
     ] {
       expect reschedule(person, id, date).status() == 200
       expect cases() == if is_moved { bob_first } else { ann_first }
+    }
+  })
+}
+
+test "a new date rearranges what was ordered again, and not the order that was closed" {
+  with_server(() => {
+    Office { bob, bea, acme, pens, .. } = open_with_shared_order()
+    set_minimum(acme, 0)
+    expect deliver(bea, 1, "A", [(pens, 3)]).status() == 201
+    expect close_order(bea, 1, reorder: true).status() == 200
+    expect order_now(acme).int_at("id") == 2
+    path = "/orders/2/items/{pens}/cases"
+    expect labels(bea.get(path))
+      == ["1: ann (Art) 11, bob (Biology) 1, surplus 0", "2: bob (Biology) 6, surplus 6"]
+
+    expect reschedule(bob, 2, "2027-03-11").status() == 200
+    expected: List<Text> = [
+      "1: bob (Biology) 7, ann (Art) 5, surplus 0",
+      "2: ann (Art) 6, surplus 6",
+    ]
+
+    expect labels(bea.get(path)) == expected and cases() == ann_first
+    expect deliver(bea, 2, "B", [(pens, 8)]).int_at("id") == 2
+    expect listed(bea, "/hand-outs?delivery_id=2", ["requester", "units", "charge"])
+      == ["bob 7 17.50", "ann 1 2.50"]
+
+    (first, second) = (bea.get("{path}?limit=1"), bea.get("{path}?limit=1&after=1"))
+    expect labels(first) == expected[..1] and first.json_at("next") == `"1"`
+    expect labels(second) == expected[1..] and not second.contains("next")
+    expect labels(bea.get("{path}?after=2")).is_empty()
+    for query in ["limit=0", "limit=101", "after=-1"] {
+      expect bea.get("{path}?{query}").status() == 400
     }
   })
 }

@@ -1,7 +1,8 @@
 import keys { KeyChecks }
 import server/scenarios
 import ./helpers {
-  add_department, add_item, add_person, add_supplier, admin, test_keys, with_server,
+  add_department, add_item, add_person, add_supplier, admin, close_order, open_office, test_keys,
+  with_server, write_off,
 }
 
 with scenarios
@@ -44,5 +45,18 @@ test "the catalog refuses what can't be ordered or told apart" {
     expect admin().post("/suppliers/9/items", again).status() == 404
     expect admin().post("/suppliers", `{"name":"Acme","lead_days":1,"minimum_order":0}`).status()
       == 409
+  })
+}
+
+test "a path that names nothing gets 404, and a body that names no item gets 400" {
+  with_server(() => {
+    bea = open_office().bea
+    expect bea.patch("/suppliers/999", `{"lead_days":7}`).status() == 404
+    expect bea.patch("/items/999", `{"case_price":31}`).status() == 404
+    expect close_order(bea, 999, reorder: true).status() == 404
+    expect bea.get("/orders/999/deliveries").status() == 404
+
+    refused = write_off(bea, 999, 1)
+    expect refused.status() == 400 and refused.text_at("field") == "item_id"
   })
 }

@@ -3,7 +3,7 @@ import tasks
 import server/scenarios
 import ./helpers {
   Office, act, add_person, admin, approved, ask, close_order, deliver, open_office, order_now,
-  progress, received, set_minimum, test_keys, with_server,
+  progress, received, reschedule, set_minimum, test_keys, with_server,
 }
 
 with scenarios
@@ -105,5 +105,21 @@ test "of an approval and a rejection at once, only one counts" {
     expect statuses.sorted() == [200, 409]
     expect ann.get("/requests/{id}").int_at("lines.0.unordered")
       == if statuses[0] == 200 { 3 } else { 0 }
+  })
+}
+
+test "a rejected request can't be canceled or given a new date" {
+  with_server(() => {
+    Office { ann, meg, pens, .. } = open_office()
+    id = ask(ann, "2027-03-31", [(pens, 7)]).int_at("id")
+    expect act(meg, "reject", id).status() == 200
+
+    canceled = act(ann, "cancel", id)
+    expect canceled.status() == 409 and canceled.text_at("code") == "nothing_to_cancel"
+    expect canceled.text_at("error") == "None of it is waiting to be ordered or is on order."
+
+    moved = reschedule(ann, id, "2027-03-30")
+    expect moved.status() == 409 and moved.text_at("code") == "nothing_to_change"
+    expect moved.text_at("error") == "It has been rejected or canceled."
   })
 }

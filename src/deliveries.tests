@@ -3,8 +3,8 @@ import random
 import tasks
 import server/scenarios
 import ./helpers {
-  Office, approved, deliver, open_office, order_now, progress, received, set_minimum, test_keys,
-  with_server,
+  Office, approved, deliver, in_stock, listed, open_office, open_with_seven_ordered, order_now,
+  progress, received, set_minimum, test_keys, with_server,
 }
 import ./model
 
@@ -49,6 +49,28 @@ test "a delivery that doesn't fit its order is refused whole" {
     expect deliver(bea, order, "A", [(pens, 1)]).status() == 201
     expect deliver(bea, order, "A", [(pens, 1)]).text_at("code") == "already_recorded"
     expect received(id) == 1
+  })
+}
+
+test "a delivery with two faults is refused for the one that's checked first" {
+  with_server(() => {
+    Office { bea, pens, .. } = open_with_seven_ordered()
+    twice = [(pens, 1), (pens, 1)]
+    expect deliver(bea, 1, "DN-1", [(pens, 5)]).status() == 201
+
+    repeated = deliver(bea, 1, "dn-1", [(pens, 99)])
+    expect repeated.status() == 409 and repeated.text_at("code") == "already_recorded"
+    expect deliver(bea, 1, "dn-1", twice).status() == 400
+
+    too_many = deliver(bea, 1, "DN-2", [(pens, 8)])
+    expect too_many.status() == 409 and too_many.text_at("code") == "more_than_ordered"
+    expect deliver(bea, 1, "DN-2", [(pens, 7)]).status() == 201
+
+    late = deliver(bea, 1, "DN-2", twice)
+    expect late.status() == 409 and late.text_at("code") == "not_open"
+    expect listed(bea, "/hand-outs", ["requester", "units", "charge"])
+      == ["ann 5 12.50", "ann 2 5.00"]
+    expect in_stock() == ["5 Pens 12.50"]
   })
 }
 
