@@ -6,20 +6,20 @@ import server/auth
 import server/db { Page, Tx }
 import server/http { Created }
 import server/row
-import server/verbs { Verbs }
 import ./access { Admin, Credential, Person, Role }
 import ./fields { Name, Paging }
 import ./replies { Saved, saved }
+import ./routes { Routes }
 
-pub fn add_routes(edit router: http.Router<Credential>) {
-  router.query("GET /me", show_own_account)
-  router.query("GET /accounts", list_accounts)
-  router.change_then("POST /accounts", add_account, show_added)
-  router.change_then("PATCH /accounts/:id", change_account, show_changed)
+pub fn add_routes(edit router: any Routes of Credential) {
+  router.add_query("GET /me", show_own_account)
+  router.add_query("GET /accounts", list_accounts)
+  router.add_change_then("POST /accounts", add_account, show_added)
+  router.add_change_then("PATCH /accounts/:id", change_account, show_changed)
 
   // A token is never stored, so a retry can't be sent the same one. It gets a new one.
-  router.change("POST /accounts/:id/token", replace_token, key: :ignored)
-  router.change("DELETE /accounts/:id/token", end_token)
+  router.add_change("POST /accounts/:id/token", replace_token, key: :ignored)
+  router.add_change("DELETE /accounts/:id/token", end_token)
 }
 
 data Account is Json, Row { id: Int, name: Text, role: Role, department_id: Int? }

@@ -4,14 +4,14 @@ import json { Json }
 import sql { Row }
 import server/db { Page, Tx }
 import server/http
-import server/verbs { Verbs }
 import ./access { Buyer, Credential }
 import ./amounts { CaseSize }
 import ./packing
 import ./pooling { Demand }
+import ./routes { Routes }
 
-pub fn add_routes(edit router: http.Router<Credential>) {
-  router.query("GET /orders/:order_id/items/:item_id/cases", list_cases)
+pub fn add_routes(edit router: any Routes of Credential) {
+  router.add_query("GET /orders/:order_id/items/:item_id/cases", list_cases)
 }
 
 data Content { request_id: Int, requester: Text, department: Text, units: Int }

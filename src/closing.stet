@@ -1,18 +1,17 @@
 // A buyer closes an order when the rest of it won't come.
 import json { Json }
 import server/db { Tx }
-import server/http
 import server/row
-import server/verbs { Verbs }
 import ./access { Buyer, Credential }
 import ./filling
 import ./orders
 import ./replies { Saved, saved }
 import ./reviews
+import ./routes { Routes }
 import ./turns
 
-pub fn add_routes(edit router: http.Router<Credential>) {
-  router.change_then("POST /orders/:id/close", close, orders.find)
+pub fn add_routes(edit router: any Routes of Credential) {
+  router.add_change_then("POST /orders/:id/close", close, orders.find)
 }
 
 // There's no default, since one answer spends money and the other leaves people without.

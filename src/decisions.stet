@@ -3,19 +3,18 @@ import error
 import sql { Row }
 import time { Date }
 import server/db { Tx }
-import server/http
-import server/verbs { Verbs }
 import ./access { Credential, Person }
 import ./filling
 import ./replies { Saved, saved }
 import ./requests { Status }
 import ./reviews
+import ./routes { Routes }
 import ./turns
 
-pub fn add_routes(edit router: http.Router<Credential>) {
-  router.change_then("POST /requests/:id/approve", approve, requests.find)
-  router.change_then("POST /requests/:id/reject", reject, requests.find)
-  router.change_then("POST /requests/:id/cancel", cancel, requests.find)
+pub fn add_routes(edit router: any Routes of Credential) {
+  router.add_change_then("POST /requests/:id/approve", approve, requests.find)
+  router.add_change_then("POST /requests/:id/reject", reject, requests.find)
+  router.add_change_then("POST /requests/:id/cancel", cancel, requests.find)
 }
 
 data Case is Row { id: Int, requester_id: Int, department_id: Int, need_by: Date, status: Status }

@@ -6,7 +6,6 @@ import sql { Row }
 import time { Date }
 import server/db { Page, Tx }
 import server/http { Created }
-import server/verbs { Verbs }
 import ./access { Buyer, Credential }
 import ./amounts { CasePrice, CaseSize, Money }
 import ./fields { Name, Paging }
@@ -14,12 +13,13 @@ import ./filling
 import ./orders
 import ./pooling { Demand }
 import ./replies { Saved, saved }
+import ./routes { Routes }
 import ./sharing { Arrival }
 import ./turns
 
-pub fn add_routes(edit router: http.Router<Credential>) {
-  router.query("GET /orders/:order_id/deliveries", list_deliveries)
-  router.change_then("POST /orders/:order_id/deliveries", receive, show_received)
+pub fn add_routes(edit router: any Routes of Credential) {
+  router.add_query("GET /orders/:order_id/deliveries", list_deliveries)
+  router.add_change_then("POST /orders/:order_id/deliveries", receive, show_received)
 }
 
 // ## Recording

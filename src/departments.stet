@@ -4,14 +4,14 @@ import json { Json }
 import sql { Row }
 import server/db { Page, Tx }
 import server/http { Created }
-import server/verbs { Verbs }
 import ./access { Admin, Credential, Person }
 import ./fields { Name, Paging }
 import ./replies { Saved, saved }
+import ./routes { Routes }
 
-pub fn add_routes(edit router: http.Router<Credential>) {
-  router.query("GET /departments", list_departments)
-  router.change_then("POST /departments", add_department, show_added)
+pub fn add_routes(edit router: any Routes of Credential) {
+  router.add_query("GET /departments", list_departments)
+  router.add_change_then("POST /departments", add_department, show_added)
 }
 
 data Department is Json, Row { id: Int, name: Text }

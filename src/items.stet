@@ -4,17 +4,17 @@ import json { Json }
 import sql { Row }
 import server/db { Page, Tx }
 import server/http { Created }
-import server/verbs { Verbs }
 import ./access { Buyer, Credential, Person }
 import ./amounts { CasePrice, CaseSize }
 import ./fields { Name, Paging }
 import ./replies { Saved, saved }
+import ./routes { Routes }
 import ./turns
 
-pub fn add_routes(edit router: http.Router<Credential>) {
-  router.query("GET /items", list_items)
-  router.change_then("POST /suppliers/:supplier_id/items", add_item, show_added)
-  router.change_then("PATCH /items/:id", change_item, show_changed)
+pub fn add_routes(edit router: any Routes of Credential) {
+  router.add_query("GET /items", list_items)
+  router.add_change_then("POST /suppliers/:supplier_id/items", add_item, show_added)
+  router.add_change_then("PATCH /items/:id", change_item, show_changed)
 }
 
 data Item is Json, Row {

@@ -3,6 +3,7 @@
 
 import cores
 import keys
+import runs
 import settings
 import system
 import server/config
@@ -24,12 +25,13 @@ import ./reports
 import ./requests
 import ./rescheduling
 import ./reviews
+import ./routes { Listing, Routes }
 import ./stock
 import ./suppliers
 import ./tracing
 import ./write_offs
 
-fn add_routes(edit router: http.Router<Credential>) {
+fn add_routes(edit router: any Routes of Credential) {
   departments.add_routes(edit router)
   accounts.add_routes(edit router)
   suppliers.add_routes(edit router)
@@ -38,13 +40,26 @@ fn add_routes(edit router: http.Router<Credential>) {
   decisions.add_routes(edit router)
   rescheduling.add_routes(edit router)
   orders.add_routes(edit router)
-  router.background(reviews.run_daily)
   cases.add_routes(edit router)
   deliveries.add_routes(edit router)
   reports.add_routes(edit router)
   closing.add_routes(edit router)
   stock.add_routes(edit router)
   write_offs.add_routes(edit router)
+}
+
+// Code that adds a handler needs a scope, even though a listing keeps none.
+fn list_routes() -> Listing {
+  runs.scope(() => {
+    var listing = Listing()
+    add_routes(edit listing)
+    listing
+  })
+}
+
+fn set_up(edit router: http.Router<Credential>) {
+  add_routes(edit router)
+  router.background(reviews.run_daily)
   router.health("/healthz", () => true)
 }
 
@@ -65,7 +80,7 @@ fn main() {
 
   // Writes may have half of the connections that transactions can use, which is all but two.
   connections = settings.int("SQL_POOL", min: 1) else 16
-  order = Arrivals { max_writes: max((connections - 2) / 2, 1) }
+  max_writes = max((connections - 2) / 2, 1)
 
   // What a handler has checked is still true when it commits because of turns.stet. A serializable
   // transaction would be run again after a conflict, and a large order would lose every time.
@@ -83,8 +98,8 @@ fn main() {
           http_config,
           request => access.sign_in(request, admin_token),
           http.json_errors,
-          add_routes,
-          order: order,
+          set_up,
+          order: Arrivals { listing: list_routes(), max_writes },
         )
       }
     })

@@ -6,18 +6,18 @@ import sql { Row }
 import time { Date }
 import server/db { Page, Tx }
 import server/http { Created }
-import server/verbs { Verbs }
 import ./access { Buyer, Credential }
 import ./amounts { Money }
 import ./fields { Paging }
 import ./ordering
 import ./replies { Saved, saved }
+import ./routes { Routes }
 import ./turns
 
-pub fn add_routes(edit router: http.Router<Credential>) {
-  router.query("GET /orders", list_orders)
-  router.query("GET /orders/:id", show_order)
-  router.change_then("POST /suppliers/:supplier_id/orders", order_now, show_placed)
+pub fn add_routes(edit router: any Routes of Credential) {
+  router.add_query("GET /orders", list_orders)
+  router.add_query("GET /orders/:id", show_order)
+  router.add_change_then("POST /suppliers/:supplier_id/orders", order_now, show_placed)
 }
 
 pub type Status = open | delivered | closed

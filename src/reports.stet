@@ -6,15 +6,15 @@ import time { Date }
 import server/db { Page, Tx }
 import server/http
 import server/row
-import server/verbs { Verbs }
 import ./access { Credential, Person }
 import ./amounts { Money }
 import ./fields { Paging }
+import ./routes { Routes }
 
-pub fn add_routes(edit router: http.Router<Credential>) {
-  router.query("GET /hand-outs", list_hand_outs)
-  router.query("GET /charges", show_charges)
-  router.query("GET /waiting", list_waiting)
+pub fn add_routes(edit router: any Routes of Credential) {
+  router.add_query("GET /hand-outs", list_hand_outs)
+  router.add_query("GET /charges", show_charges)
+  router.add_query("GET /waiting", list_waiting)
 }
 
 // The days to report on, including both ends. What comes from stock counts on the day that it left.

@@ -7,16 +7,16 @@ import time { Date }
 import server/db { Page, Tx }
 import server/http { Created }
 import server/row
-import server/verbs { Verbs }
 import ./access { Credential, Person }
 import ./amounts { Quantity }
 import ./fields { Note, Paging }
 import ./replies { Saved, saved }
+import ./routes { Routes }
 
-pub fn add_routes(edit router: http.Router<Credential>) {
-  router.query("GET /requests", list_requests)
-  router.query("GET /requests/:id", show_request)
-  router.change_then("POST /requests", submit, show_submitted)
+pub fn add_routes(edit router: any Routes of Credential) {
+  router.add_query("GET /requests", list_requests)
+  router.add_query("GET /requests/:id", show_request)
+  router.add_change_then("POST /requests", submit, show_submitted)
 }
 
 pub type Status = submitted | approved | rejected | canceled

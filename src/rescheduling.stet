@@ -3,16 +3,15 @@ import error
 import json { Json }
 import time { Date }
 import server/db { Tx }
-import server/http
-import server/verbs { Verbs }
 import ./access { Credential, Person }
 import ./replies { Saved, saved }
 import ./requests { Heading }
 import ./reviews
+import ./routes { Routes }
 import ./turns
 
-pub fn add_routes(edit router: http.Router<Credential>) {
-  router.change_then("PATCH /requests/:id", change_date, requests.find)
+pub fn add_routes(edit router: any Routes of Credential) {
+  router.add_change_then("PATCH /requests/:id", change_date, requests.find)
 }
 
 data NewDate is Json { need_by: Date }

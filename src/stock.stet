@@ -4,13 +4,15 @@ import sql { Row }
 import time { Date }
 import server/db { Page, Tx }
 import server/http
-import server/verbs { Verbs }
 import ./access { Buyer, Credential }
 import ./amounts { Money }
 import ./drawing { Lot, Part }
 import ./fields { Paging }
+import ./routes { Routes }
 
-pub fn add_routes(edit router: http.Router<Credential>) { router.query("GET /stock", list_stock) }
+pub fn add_routes(edit router: any Routes of Credential) {
+  router.add_query("GET /stock", list_stock)
+}
 
 // ## Reading
 

@@ -5,18 +5,18 @@ import sql { Row }
 import server/db { Page, Tx }
 import server/http { Created }
 import server/row
-import server/verbs { Verbs }
 import ./access { Buyer, Credential, Person }
 import ./amounts { LeadDays, MinimumOrder }
 import ./fields { Name, Paging }
 import ./replies { Saved, saved }
 import ./reviews
+import ./routes { Routes }
 import ./turns
 
-pub fn add_routes(edit router: http.Router<Credential>) {
-  router.query("GET /suppliers", list_suppliers)
-  router.change_then("POST /suppliers", add_supplier, show_added)
-  router.change_then("PATCH /suppliers/:id", change_supplier, show_changed)
+pub fn add_routes(edit router: any Routes of Credential) {
+  router.add_query("GET /suppliers", list_suppliers)
+  router.add_change_then("POST /suppliers", add_supplier, show_added)
+  router.add_change_then("PATCH /suppliers/:id", change_supplier, show_changed)
 }
 
 data Supplier is Json, Row { id: Int, name: Text, lead_days: LeadDays, minimum_order: MinimumOrder }

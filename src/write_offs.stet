@@ -6,18 +6,18 @@ import time { Date }
 import server/db { Page, Tx }
 import server/http { Created }
 import server/row
-import server/verbs { Verbs }
 import ./access { Buyer, Credential }
 import ./amounts { Money }
 import ./drawing
 import ./fields { Name, Paging }
 import ./replies { Saved, saved }
+import ./routes { Routes }
 import ./stock { Withdrawal }
 import ./turns
 
-pub fn add_routes(edit router: http.Router<Credential>) {
-  router.query("GET /write-offs", list_write_offs)
-  router.change_then("POST /write-offs", write_off, show_written_off)
+pub fn add_routes(edit router: any Routes of Credential) {
+  router.add_query("GET /write-offs", list_write_offs)
+  router.add_change_then("POST /write-offs", write_off, show_written_off)
 }
 
 // ## Recording
