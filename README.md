@@ -228,7 +228,7 @@ for 20,000.
 ## The code
 
 In src/, pooling, packing, sharing and drawing are the pure rules, and tracing proves that the first
-three fit together. ordering, reviews, filling and stock save what they decide, access says who may
-see what, turns says which writes wait for each other, arrivals has what comes before any route, and
+three fit together. ordering, reviews, filling and stock save what they decide, places keeps where
+each share is in the cases, access says who may see what, turns says which writes wait for each other, arrivals has what comes before any route, and
 database has the tables. The other modules are routes. When a rule changes, change model.tests or
 views.tests with it.

@@ -7,7 +7,7 @@ import server/http
 import ./access { Buyer, Credential }
 import ./amounts { CaseSize }
 import ./packing
-import ./pooling { Demand }
+import ./places
 import ./routes { Routes }
 
 pub fn add_routes(edit router: any Routes of Credential) {
@@ -40,10 +40,10 @@ fn list_cases(
   if after >= line.cases { return Page { items: [], next: none } }
 
   last = min(after + wanted.limit, line.cases)
-  places = find_places(buyer, edit tx, order_id, item_id, line.received)
+  packed = places.find(buyer, edit tx, order_id, item_id, line.received)
   runs = tx.all<Run>("""
     select place.*, person.name as requester, department.name as department
-    from {places} place
+    from {packed} place
       join {access.visible_requests(buyer.person)} on request.id = place.request_id
       join {access.names()} person on person.id = request.requester_id
       join department on department.id = request.department_id
@@ -55,47 +55,6 @@ fn list_cases(
   var items = List<Case>()
   for number in after + 1..=last { items.push(line.case(runs, number)) }
   Page { items, next: if last < line.cases { "{last}" } else { none } }
-}
-
-data Place is Row { request_id: Int, first_unit: Int, units: Int }
-
-// A line is as it was packed until one of its dates is changed. After that, what came is where it
-// was handed out, and the rest is packed again behind it, so a request may have several runs.
-// Saving that would have each change of date rewrite other people's shares.
-fn find_places(
-  buyer: Buyer,
-  edit tx: Tx,
-  order_id: Int,
-  item_id: Int,
-  received: Int,
-) -> sql.Rows<Place> {
-  rescheduled = tx.one<Int>("""
-    select request_id from share
-    where order_id = {order_id} and item_id = {item_id} and turn_date is not null limit 1
-    """)
-  if rescheduled is none {
-    return """
-      select request_id, first_unit, units from share
-      where order_id = {order_id} and item_id = {item_id}
-      """
-  }
-
-  rest = packing.pack(tx.all<Demand>("""
-    select share.request_id, coalesce(share.turn_date, request.need_by) as need_by,
-      share.units - share.received as units
-    from share join {access.visible_requests(buyer.person)} on request.id = share.request_id
-    where share.order_id = {order_id} and share.item_id = {item_id} and share.received < share.units
-    """))
-
-  """
-    select request_id, (sum(units) over (order by id))::bigint - units as first_unit, units
-    from hand_out where order_id = {order_id} and item_id = {item_id}
-    union all
-    select * from unnest(
-      {rest.map(share => share.demand.request_id)}::bigint[],
-      {rest.map(share => received + share.first_unit)}::bigint[],
-      {rest.map(share => share.demand.units)}::bigint[])
-    """
 }
 
 spec fn part_of(run: Run, line: Line, number: Int) -> Int {

@@ -423,8 +423,7 @@ pub Migrations is db.Schema {
     ),
     db_rules.drop("decision_is_final"),
     db_rules.drop("decided_by_its_manager"),
-    // A share gets a `turn_date` if its request's date is changed before all of it has come. It
-    // then takes its turn by that, and `first_unit` no longer says where its line's units are.
+    // Only the list of cases goes by `turn_date`, as places.stet explains.
     db.step(
       "add_turn_date",
       """

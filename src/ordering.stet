@@ -5,7 +5,7 @@ import server/db { Tx }
 import server/row
 import ./access { Buyer }
 import ./amounts { CasePrice, CaseSize }
-import ./packing
+import ./places
 import ./pooling { Demand, Line, Pool, Terms }
 
 // Places a supplier's order if any of its pool can't wait past today.
@@ -13,7 +13,7 @@ pub fn order_due(edit tx: Tx, supplier_id: Int, today: Date) {
   terms = row.required(find_terms(edit tx, supplier_id))
   lines = pooling.plan_due(read_pools(edit tx, supplier_id), terms, today)
   if not lines.is_empty() {
-    _ = place(edit tx, supplier_id, terms, lines, today, placed_by: none)
+    _ = place_order(edit tx, supplier_id, terms, lines, today, placed_by: none)
   }
 }
 
@@ -21,7 +21,14 @@ pub fn order_due(edit tx: Tx, supplier_id: Int, today: Date) {
 pub fn order_all(buyer: Buyer, edit tx: Tx, supplier_id: Int, terms: Terms) -> Int? {
   lines = pooling.plan_all(read_pools(edit tx, supplier_id), terms.minimum_order)
   if lines.is_empty() { return none }
-  place(edit tx, supplier_id, terms, lines, time.date(Clock.now()), placed_by: buyer.person.id)
+  place_order(
+    edit tx,
+    supplier_id,
+    terms,
+    lines,
+    time.date(Clock.now()),
+    placed_by: buyer.person.id,
+  )
 }
 
 pub fn find_terms(edit tx: Tx, supplier_id: Int) -> Terms? {
@@ -74,16 +81,7 @@ data NewLine is Row {
   surplus: Int,
 }
 
-data NewShare is Row {
-  order_id: Int,
-  item_id: Int,
-  request_id: Int,
-  first_unit: Int,
-  units: Int,
-  awaited: Int,
-}
-
-fn place(
+fn place_order(
   edit tx: Tx,
   supplier_id: Int,
   terms: Terms,
@@ -106,7 +104,7 @@ fn place(
     surplus: line.surplus(),
   }))
 
-  _ = tx.insert_all_into("share", lines.flat_map(line => shares_of(order_id, line.pool)))
+  places.add_shares(edit tx, order_id, lines)
   tx.execute("""
     update request_line line set unordered = unordered - share.units
     from share
@@ -114,15 +112,4 @@ fn place(
       and line.request_id = share.request_id and line.item_id = share.item_id
     """)
   order_id
-}
-
-fn shares_of(order_id: Int, pool: Pool) -> List<NewShare> {
-  packing.pack(pool.demands).map(share => NewShare {
-    order_id,
-    item_id: pool.item_id,
-    request_id: share.demand.request_id,
-    first_unit: share.first_unit,
-    units: share.demand.units,
-    awaited: share.demand.units,
-  })
 }

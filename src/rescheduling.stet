@@ -4,6 +4,7 @@ import json { Json }
 import time { Date }
 import server/db { Tx }
 import ./access { Credential, Person }
+import ./places
 import ./replies { Saved, saved }
 import ./requests { Heading }
 import ./reviews
@@ -48,13 +49,7 @@ fn change_date(person: Person, edit tx: Tx, id: Int, new: NewDate) -> Saved {
   tx.must_change(
     "update {access.visible_requests(person)} set need_by = {new.need_by} where id = {id}"
   )
-
-  // What's on order takes a new turn, and what a closed order never brought keeps the one it had.
-  tx.execute("""
-    update share
-    set turn_date = case when awaited > 0 then {new.need_by} else coalesce(turn_date, {need_by}) end
-    where request_id = {id} and received < units
-    """)
+  places.note_new_date(edit tx, id, old_date: need_by, new_date: new.need_by)
 
   // An earlier date may leave no time to wait.
   if status == :approved { reviews.review_for_request(edit tx, id, new.need_by) }
