@@ -8,6 +8,7 @@ import server/db { Page, Tx }
 import server/http { Created }
 import ./access { Buyer, Credential }
 import ./amounts { CasePrice, CaseSize, Money }
+import ./demands
 import ./fields { Name, Paging }
 import ./filling
 import ./orders
@@ -32,8 +33,6 @@ type NewLines = List<NewLine> where 1 <= it.size <= 1000
 // the same delivery, and the index note_is_recorded_once says which spellings are the same.
 data NewDelivery is Json { reference: Name, lines: NewLines }
 
-data Awaited is Row { item_id: Int, demand: Demand }
-
 fn receive(buyer: Buyer, edit tx: Tx, order_id: Int, new: NewDelivery) -> Saved {
   // Surplus is offered to the pool, once all of it is in stock.
   claim if succeeds { filling.fill_pools returned _ }
@@ -52,13 +51,11 @@ fn receive(buyer: Buyer, edit tx: Tx, order_id: Int, new: NewDelivery) -> Saved 
     else fail error.conflict("That delivery has been recorded.", code: "already_recorded")
 
   // These are read together, since Postgres may go through all that's awaited to find any of it.
-  shares = tx.all<Awaited>("""
+  var awaited = demands.by_item(edit tx, """
     select share.item_id, share.request_id, request.need_by, share.awaited as units
     from share join {access.visible_requests(buyer.person)} on request.id = share.request_id
     where share.order_id = {order_id} and share.item_id = any({item_ids}) and share.awaited > 0
     """)
-  var awaited = Map<Int, List<Demand>>()
-  for share in shares { awaited.get_or_insert(share.item_id, []).push(share.demand) }
 
   for line in new.lines {
     receive_line(edit tx, id, order_id, line, awaited.swap_remove(line.item_id) else [])

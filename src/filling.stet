@@ -1,24 +1,22 @@
 // Hands out stock to approved requests. Each change that could leave one in the pool while its item
 // is in stock calls this, before it orders anything.
-import sql { Row }
 import time { Date }
 import server/db { Tx }
 import ./access { Buyer }
+import ./demands
 import ./drawing { Lot }
 import ./pooling { Demand }
 import ./stock { Withdrawal }
 
-data Pooled is Row { item_id: Int, demand: Demand }
-
 // Fills a request that has just been approved. Nobody else can be waiting for what's in stock, so
 // the pools aren't read.
 pub fn fill_request(edit tx: Tx, request_id: Int, need_by: Date) {
-  pooled = tx.all<Pooled>("""
+  pooled = demands.by_item(edit tx, """
     select item_id, request_id, {need_by}::date as need_by, unordered as units
-    from request_line where request_id = {request_id} and unordered > 0 order by item_id
+    from request_line where request_id = {request_id} and unordered > 0
     """)
 
-  fill(edit tx, stock.find_lots(edit tx, pooled.map(each => each.item_id)), pooled)
+  fill(edit tx, stock.find_lots(edit tx, pooled.keys()), pooled)
 }
 
 // Fills the pools of those of these items that are in stock.
@@ -26,28 +24,17 @@ pub fn fill_pools(buyer: Buyer, edit tx: Tx, item_ids: [Int]) {
   lots = stock.find_lots(edit tx, item_ids)
   if lots.is_empty() { return }
 
-  // The `limit` makes Postgres look up each line's request, as it does in ordering.stet.
-  pooled = tx.all<Pooled>("""
-    select line.item_id, line.request_id, request.need_by, line.unordered as units
-    from request_line line
-      cross join lateral (
-        select need_by, status from {access.visible_requests(buyer.person)}
-        where id = line.request_id limit 1) request
-    where line.item_id = any({lots.keys()}) and line.unordered > 0 and request.status = 'approved'
-    order by line.item_id
-    """)
-
+  pool = demands.pooled(access.visible_requests(buyer.person).read_only())
+  pooled = demands.by_item(edit tx, pool.where("item_id = any({lots.keys()})"))
   fill(edit tx, lots, pooled)
 }
 
-// `pooled` is sorted by item.
-fn fill(edit tx: Tx, take lots: Map<Int, List<Lot>>, pooled: [Pooled]) {
+fn fill(edit tx: Tx, take lots: Map<Int, List<Lot>>, pooled: Map<Int, List<Demand>>) {
   today = time.date(Clock.now())
   var taken = List<Withdrawal>()
-  for same in pooled.chunks_by(each => each.item_id) {
-    item_id = same[0].item_id
+  for item_id, wanted in pooled {
     edit in_stock = lots.get(item_id) else continue
-    for filled in drawing.fill(edit in_stock, same.map(each => each.demand)) {
+    for filled in drawing.fill(edit in_stock, wanted) {
       request_id = filled.demand.request_id
       taken.append(filled.parts.map(part => Withdrawal {
         item_id,

@@ -5,6 +5,7 @@ import server/db { Tx }
 import server/row
 import ./access { Buyer }
 import ./amounts { CasePrice, CaseSize }
+import ./demands
 import ./places
 import ./pooling { Demand, Line, Pool, Terms }
 
@@ -38,25 +39,19 @@ pub fn find_terms(edit tx: Tx, supplier_id: Int) -> Terms? {
 data Item is Row { item_id: Int, case_size: CaseSize, case_price: CasePrice, is_available: Bool }
 data Pooled is Row { item: Item, demand: Demand }
 
-fn Item.pool(self, take demands: List<Demand>) -> Pool {
+fn Item.pool(self, take wanted: List<Demand>) -> Pool {
   Item { item_id, case_size, case_price, is_available } = self
-  Pool { item_id, case_size, case_price, is_available, demands }
+  Pool { item_id, case_size, case_price, is_available, demands: wanted }
 }
 
 // Returns each item that's wanted. If they're all discontinued, the supplier's available items come
 // after them, since only then can a plan use one that nobody wants.
 fn read_pools(edit tx: Tx, supplier_id: Int) -> List<Pool> {
-  // The `limit` makes Postgres look up each line's request. It might otherwise try every item with
-  // every request that was ever approved.
+  // Each line comes with its item, which saves a statement in every review.
   rows = tx.all<Pooled>("""
-    select line.item_id, item.case_size, item.case_price, item.is_available,
-      line.request_id, request.need_by, line.unordered as units
-    from item
-      join request_line line on line.item_id = item.id
-      cross join lateral (
-        select need_by, status from {access.all_requests()} where id = line.request_id limit 1) request
-    where item.supplier_id = {supplier_id} and line.unordered > 0 and request.status = 'approved'
-    order by line.item_id
+    select pooled.*, item.case_size, item.case_price, item.is_available
+    from item join {demands.pooled(access.all_requests())} pooled on pooled.item_id = item.id
+    where item.supplier_id = {supplier_id} order by pooled.item_id
     """)
 
   wanted = rows
