@@ -15,7 +15,8 @@ import ./orders
 import ./pooling { Demand }
 import ./replies { Saved, saved }
 import ./routes { Routes }
-import ./sharing { Arrival }
+import ./sharing { Arrival, HandOut, Split }
+import ./stock
 import ./turns
 
 pub fn add_routes(edit router: any Routes of Credential) {
@@ -70,7 +71,45 @@ fn receive(buyer: Buyer, edit tx: Tx, order_id: Int, new: NewDelivery) -> Saved 
   saved(id)
 }
 
+// One item of a delivery.
+data LineKey { delivery_id: Int, order_id: Int, item_id: Int }
+
+fn receive_line(edit tx: Tx, delivery_id: Int, order_id: Int, line: NewLine, awaited: [Demand]) {
+  arrival = check_against_order(edit tx, order_id, line)
+  split = sharing.split(awaited, arrival)
+
+  key = LineKey { delivery_id, order_id, item_id: line.item_id }
+  save_line(edit tx, key, line.units, split)
+  stock.add_surplus(edit tx, delivery_id, line.item_id, arrival, split)
+  save_hand_outs(edit tx, key, split.hand_outs.filter(given => given.units > 0))
+}
+
 data Ordered is Row { cases: Int, case_size: CaseSize, case_price: CasePrice, received: Size }
+
+// Returns the line's units at their order's price, or refuses them if they aren't still to come.
+fn check_against_order(edit tx: Tx, order_id: Int, line: NewLine) -> Arrival {
+  Ordered { cases, case_size, case_price, received } = tx.one<Ordered>(
+    "select * from order_line where order_id = {order_id} and item_id = {line.item_id}"
+  ) else fail error.bad_request("An item isn't in this order.")
+
+  if line.units > cases * case_size - received {
+    fail error.conflict("That's more of an item than is still to come.", code: "more_than_ordered")
+  }
+
+  Arrival { units: line.units, earlier_units: received, case_size, case_price }
+}
+
+fn save_line(edit tx: Tx, key: LineKey, units: Int, split: Split) {
+  LineKey { delivery_id, order_id, item_id } = key
+  tx.execute("""
+    update order_line set received = received + {units}
+    where order_id = {order_id} and item_id = {item_id}
+    """)
+  tx.execute("""
+    insert into delivery_line (delivery_id, order_id, item_id, units, surplus, surplus_charge)
+    values ({delivery_id}, {order_id}, {item_id}, {units}, {split.surplus}, {split.surplus_charge})
+    """)
+}
 
 data NewHandOut is Row {
   delivery_id: Int,
@@ -81,41 +120,8 @@ data NewHandOut is Row {
   charge: Money,
 }
 
-fn receive_line(edit tx: Tx, delivery_id: Int, order_id: Int, line: NewLine, awaited: [Demand]) {
-  NewLine { item_id, units } = line
-  ordered = tx.one<Ordered>(
-    "select * from order_line where order_id = {order_id} and item_id = {item_id}"
-  ) else fail error.bad_request("An item isn't in this order.")
-
-  if units > ordered.cases * ordered.case_size - ordered.received {
-    fail error.conflict("That's more of an item than is still to come.", code: "more_than_ordered")
-  }
-
-  split = sharing.split(awaited, Arrival {
-    units,
-    earlier_units: ordered.received,
-    case_size: ordered.case_size,
-    case_price: ordered.case_price,
-  })
-
-  tx.execute("""
-    update order_line set received = received + {units}
-    where order_id = {order_id} and item_id = {item_id}
-    """)
-  tx.execute("""
-    insert into delivery_line (delivery_id, order_id, item_id, units, surplus, surplus_charge)
-    values ({delivery_id}, {order_id}, {item_id}, {units}, {split.surplus}, {split.surplus_charge})
-    """)
-
-  if split.surplus > 0 {
-    tx.execute("""
-      insert into lot (delivery_id, item_id, units, value, earlier_units, case_size, case_price)
-      values ({delivery_id}, {item_id}, {split.surplus}, {split.surplus_charge},
-        {ordered.received + units - split.surplus}, {ordered.case_size}, {ordered.case_price})
-      """)
-  }
-
-  served = split.hand_outs.filter(given => given.units > 0)
+fn save_hand_outs(edit tx: Tx, key: LineKey, served: [HandOut]) {
+  LineKey { delivery_id, order_id, item_id } = key
   _ = tx.insert_all_into("hand_out", served.map(given => NewHandOut {
     delivery_id,
     order_id,

@@ -1,4 +1,5 @@
-// Surplus that has arrived is kept as stock. This lists it, and saves what drawing.stet takes out.
+// Surplus that has arrived is kept as stock, in a lot for each delivery and item. This lists it,
+// adds to it, and saves what drawing.stet takes out.
 import json { Json }
 import sql { Row }
 import time { Date }
@@ -9,6 +10,7 @@ import ./amounts { Money }
 import ./drawing { Lot, Part }
 import ./fields { Paging }
 import ./routes { Routes }
+import ./sharing { Arrival, Split }
 
 pub fn add_routes(edit router: any Routes of Credential) {
   router.add_query("GET /stock", list_stock)
@@ -28,6 +30,19 @@ fn list_stock(_: Buyer, edit tx: Tx, filter: Filter, paging: Paging) -> Page<Sto
 
   if filter.supplier_id is some(id) { rows = rows.where("supplier_id = {id}") }
   tx.page<Stocked>(rows, "item_id", paging.page())
+}
+
+// ## Adding
+
+// A delivery's surplus is the last of its units, so those that were handed out come before it.
+pub fn add_surplus(edit tx: Tx, delivery_id: Int, item_id: Int, delivered: Arrival, split: Split) {
+  if split.surplus == 0 { return }
+  earlier_units = delivered.earlier_units + delivered.units - split.surplus
+  tx.execute("""
+    insert into lot (delivery_id, item_id, units, value, earlier_units, case_size, case_price)
+    values ({delivery_id}, {item_id}, {split.surplus}, {split.surplus_charge},
+      {earlier_units}, {delivered.case_size}, {delivered.case_price})
+    """)
 }
 
 // ## Withdrawing
