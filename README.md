@@ -21,7 +21,7 @@ For real use, build it with `stet release`, and run that with `DATABASE_URL` and
 listens on `HOST` and `PORT` (127.0.0.1:8080), and `HOSTS` lists the names that it answers to. Any
 number of copies can share a database.
 
-Before you start this in place of a build whose writes don't take turns, stop every copy of that
+Before you start this in place of a build whose writes don't lock their supplier, stop every copy of that
 one. The two wouldn't notice each other's changes, and could leave a request unordered. It won't
 start again once this build has run.
 
@@ -89,7 +89,7 @@ first page.
 
 ## Limits
 
-- A call has 30 s, including its wait for a turn. On four cores, that's enough to order, close or
+- A call has 30 s, including its wait for a lock. On four cores, that's enough to order, close or
   deliver about **80,000 request lines**. A larger call may get 503 and change nothing, though its
   message can only say that it may have been done. The daily order isn't held to 30 s, so it can
   still place a pool that's too large for "order now".
@@ -110,7 +110,7 @@ first page.
 
 ## While a large order is placed
 
-Writes that concern one supplier take turns, in the order that they came, on any number of copies. So
+Writes that concern one supplier wait for its lock, in the order that they came, on any number of copies. So
 an order, a closing or a delivery is never undone by other people's work. Until it's saved:
 
 - Reads are answered at once, and show things as they were before it. Only if many large orders are
@@ -210,7 +210,7 @@ no time to wait, is only tested.
 - That a field or a filter which a route doesn't take gets 400, and changes nothing. arrivals.tests
   tries every route.
 - Races, retries and crashes. The database doesn't make transactions serializable, so each write has
-  to take its turn before it reads. turns.tests checks which routes wait, and that writes which wait
+  to take its lock before it reads. locks.tests checks which routes wait, and that writes which wait
   together end as they would one after another.
 - That other people's writes never undo or refuse a long call, and that reading doesn't wait for it.
   test/steady_writes.py tries each such call beside every kind of write. slow/busy_day.py, which the
@@ -229,6 +229,6 @@ for 20,000.
 
 In src/, pooling, packing, sharing and drawing are the pure rules, and tracing proves that the first
 three fit together. ordering, reviews, filling and stock save what they decide, places keeps where
-each share is in the cases, access says who may see what, turns says which writes wait for each other, arrivals has what comes before any route, and
+each share is in the cases, access says who may see what, locks says which writes wait for each other, arrivals has what comes before any route, and
 database has the tables. The other modules are routes. When a rule changes, change model.tests or
 views.tests with it.

@@ -11,7 +11,7 @@ import server/http { SignedIn }
 import server/jobs_sql
 import server/tables
 import server/verbs
-import ./turns
+import ./locks
 
 // ## Callers
 
@@ -64,7 +64,7 @@ pub Person is verbs.Caller<Credential> {
   checks = ["account"]
 
   fn admit(take by: SignedIn<Credential>, _given: (), edit tx: Tx) -> Person {
-    turns.share_accounts(edit tx)
+    locks.accounts_shared(edit tx)
 
     // The token may have been ended or replaced since `sign_in` saw it.
     holders = Accounts.rows().where("token_hash is not distinct from {by.id.token_hash}")
@@ -102,7 +102,7 @@ pub Admin is verbs.Caller<Credential> {
   fn admit(take by: http.Staff<Credential>, _given: (), edit tx: Tx) -> Admin {
     claim if succeeds { result.person.role == :admin }
 
-    turns.for_accounts(edit tx)  // An admin's routes are the ones that change accounts.
+    locks.accounts_exclusive(edit tx)  // An admin's routes are the ones that change accounts.
     person = Person.admit(http.caller_of_staff(by), (), edit tx)
     if person.role != :admin { fail error.forbidden("Only an admin may do that.") }
     Admin { person }

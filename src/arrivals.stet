@@ -9,7 +9,7 @@ import ./routes { Listing }
 
 pub const max_body = 65_536
 
-// A write keeps its connection to the database while it waits for its turn. So only `max_writes`
+// A write keeps its connection to the database while it waits for a lock. So only `max_writes`
 // begin at once, on all cores together, and the other connections are left for reads and reviews.
 pub data Arrivals { listing: Listing, max_writes: Int }
 

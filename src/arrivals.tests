@@ -11,7 +11,7 @@ with scenarios
 with Keys, KeyChecks = test_keys()
 
 // Returns a call of each route but /healthz, including any that's added later. After
-// `prepare_writes`, an admin in Art may send them in turn.
+// `prepare_writes`, an admin in Art may send them one by one.
 fn every_call() -> List<Write> {
   reads = served_routes().filter(((method, path)) => method == "GET" and path != "/healthz")
   reads.map(((_, pattern)) => {

@@ -4,11 +4,11 @@ import server/db { Tx }
 import server/row
 import ./access { Buyer, Credential }
 import ./filling
+import ./locks
 import ./orders
 import ./replies { Saved, saved }
 import ./reviews
 import ./routes { Routes }
-import ./turns
 
 pub fn add_routes(edit router: any Routes of Credential) {
   router.add_change_then("POST /orders/:id/close", close, orders.find)
@@ -22,7 +22,7 @@ fn close(buyer: Buyer, edit tx: Tx, id: Int, closing: Closing) -> Saved {
   claim if succeeds and closing.reorder { filling.fill_pools returned _ }
   claim before reviews.review(_, _) { not closing.reorder or filling.fill_pools returned _ }
 
-  turns.for_order(edit tx, id)
+  locks.order_or_404(edit tx, id)
   orders.check_open(edit tx, id)
   supplier_id = row.required(
     tx.execute_one<Int>(

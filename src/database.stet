@@ -391,8 +391,8 @@ pub Migrations is db.Schema {
         """,
     ),
     // An older build would leave requests in the pool beside stock, and this would then refuse
-    // their supplier's order. A rule about the pool itself would make an item's requests take
-    // turns.
+    // their supplier's order. A rule about the pool itself would make an item's requests wait for
+    // each other.
     db_rules.on_insert(
       "stock_is_used_before_buying",
       "order_line",
@@ -431,7 +431,7 @@ pub Migrations is db.Schema {
         create index share_rescheduled on share (order_id, item_id) where turn_date is not null
         """,
     ),
-    // An older build doesn't take turns (turns.stet), so it can't run beside this one.
+    // An older build doesn't take the locks in locks.stet, so it can't run beside this one.
     db.step("changes_take_turns", "select 1 as changes_take_turns").block_rollback(),
     // Names are compared as delivery references are, since `lower` changes only A to Z in the
     // collation "C". `is_old_repeat` marks a department whose name an earlier one already had.

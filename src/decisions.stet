@@ -5,11 +5,11 @@ import time { Date }
 import server/db { Tx }
 import ./access { Credential, Person }
 import ./filling
+import ./locks
 import ./replies { Saved, saved }
 import ./requests { Status }
 import ./reviews
 import ./routes { Routes }
-import ./turns
 
 pub fn add_routes(edit router: any Routes of Credential) {
   router.add_change_then("POST /requests/:id/approve", approve, requests.find)
@@ -39,7 +39,7 @@ fn reject(person: Person, edit tx: Tx, id: Int) -> Saved {
 }
 
 fn decide(person: Person, edit tx: Tx, id: Int, status: Status) -> Case {
-  turns.for_request(edit tx, id)
+  locks.request_or_404(edit tx, id)
   case = error.found(tx.find<Case>(access.visible_requests(person), id))
   if not person.may_decide(case.requester_id, case.department_id) {
     fail error.forbidden(
@@ -69,7 +69,7 @@ fn save_decision(person: Person, edit tx: Tx, case: Case, status: Status) {
 // Whoever can see a request can cancel it, so that one whose requester has left isn't bought.
 // What's on order still comes, but is dropped if its order is closed.
 fn cancel(person: Person, edit tx: Tx, id: Int) -> Saved {
-  turns.for_request(edit tx, id)
+  locks.request_or_404(edit tx, id)
   request = error.found(requests.find(person, edit tx, id))
   if request.heading.value.status == :canceled {
     fail error.conflict("It has already been canceled.", code: "nothing_to_cancel")

@@ -11,13 +11,13 @@ import ./amounts { CasePrice, CaseSize, Money }
 import ./demands
 import ./fields { Name, Paging }
 import ./filling
+import ./locks
 import ./orders
 import ./pooling { Demand }
 import ./replies { Saved, saved }
 import ./routes { Routes }
 import ./sharing { Arrival, HandOut, Split }
 import ./stock
-import ./turns
 
 pub fn add_routes(edit router: any Routes of Credential) {
   router.add_query("GET /orders/:order_id/deliveries", list_deliveries)
@@ -39,7 +39,7 @@ fn receive(buyer: Buyer, edit tx: Tx, order_id: Int, new: NewDelivery) -> Saved 
   claim if succeeds { filling.fill_pools returned _ }
   claim before receive_line(_, _, _, _, _) { filling.fill_pools never called }
 
-  turns.for_order(edit tx, order_id)
+  locks.order_or_404(edit tx, order_id)
   orders.check_open(edit tx, order_id)
   item_ids = new.lines.map(line => line.item_id)
   error.check(Set.of(item_ids).size == item_ids.size, "An item is listed twice.")
@@ -171,7 +171,7 @@ fn show_received(_: Buyer, edit tx: Tx, id: Int) -> Created<Delivery>? {
 }
 
 fn list_deliveries(_: Buyer, edit tx: Tx, order_id: Int, paging: Paging) -> Page<Delivery> {
-  _ = orders.status_of(edit tx, order_id)
+  _ = error.found(orders.find_status(edit tx, order_id))
   rows: sql.Rows<Heading> = "select * from delivery where order_id = {order_id}"
   page = tx.page<Heading>(rows, "id", paging.page())
   Page { items: page.items.map(heading => with_lines(edit tx, heading)), next: page.next }

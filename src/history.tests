@@ -257,7 +257,7 @@ fn History.apply(edit self, step: Step) {
   }
 }
 
-// People take turns to look, since it would be slow for them all to after every step.
+// A different person looks each time, since it would be slow for them all to after every step.
 fn History.take_step(edit self, step: Step) {
   earlier = read_newest()
   @apply(step)

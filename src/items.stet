@@ -1,15 +1,15 @@
 // The catalog. Each item is sold by one supplier, by the case.
-import error
 import json { Json }
 import sql { Row }
 import server/db { Page, Tx }
 import server/http { Created }
+import server/row
 import ./access { Buyer, Credential, Person }
 import ./amounts { CasePrice, CaseSize }
 import ./fields { Name, Paging }
+import ./locks
 import ./replies { Saved, saved }
 import ./routes { Routes }
-import ./turns
 
 pub fn add_routes(edit router: any Routes of Credential) {
   router.add_query("GET /items", list_items)
@@ -44,17 +44,17 @@ fn list_items(_: Person, edit tx: Tx, filter: Filter, paging: Paging) -> Page<It
 // The database answers 409 if the supplier has an item of that name, as it does for a change of
 // name.
 fn add_item(_: Buyer, edit tx: Tx, supplier_id: Int, new: Details) -> Saved {
-  turns.for_supplier(edit tx, supplier_id)
-  saved(error.found(tx.execute_one<Int>("""
+  locks.supplier_or_404(edit tx, supplier_id)
+  saved(row.required(tx.execute_one<Int>("""
     insert into item (supplier_id, name, case_size, case_price, is_available)
-    select id, {new.name}, {new.case_size}, {new.case_price}, {new.is_available}
-    from supplier where id = {supplier_id} returning id
+    values ({supplier_id}, {new.name}, {new.case_size}, {new.case_price}, {new.is_available})
+    returning id
     """)))
 }
 
 fn change_item(_: Buyer, edit tx: Tx, id: Int, patch: http.Patch<Details>) -> Saved {
-  turns.for_item(edit tx, id)
-  new = patch.applied_to(error.found(tx.one<Details>("select * from item where id = {id}")))
+  locks.item_or_404(edit tx, id)
+  new = patch.applied_to(row.required(tx.one<Details>("select * from item where id = {id}")))
   tx.execute("""
     update item
     set name = {new.name}, case_size = {new.case_size}, case_price = {new.case_price},

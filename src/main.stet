@@ -82,7 +82,7 @@ fn main() {
   connections = settings.int("SQL_POOL", min: 1) else 16
   max_writes = max((connections - 2) / 2, 1)
 
-  // What a handler has checked is still true when it commits because of turns.stet. A serializable
+  // What a handler has checked is still true when it commits because of locks.stet. A serializable
   // transaction would be run again after a conflict, and a large order would lose every time.
   var opened = db.open_from_settings(db.all_read_committed())
   opened.migrate<database.Migrations>()

@@ -11,7 +11,7 @@ import ./pooling { Demand, Line, Pool, Terms }
 
 // Places a supplier's order if any of its pool can't wait past today.
 pub fn order_due(edit tx: Tx, supplier_id: Int, today: Date) {
-  terms = row.required(find_terms(edit tx, supplier_id))
+  terms = read_terms(edit tx, supplier_id)
   lines = pooling.plan_due(read_pools(edit tx, supplier_id), terms, today)
   if not lines.is_empty() {
     _ = place_order(edit tx, supplier_id, terms, lines, today, placed_by: none)
@@ -19,7 +19,8 @@ pub fn order_due(edit tx: Tx, supplier_id: Int, today: Date) {
 }
 
 // Orders everything that's approved for a supplier. Returns the order's id, or none if nothing is.
-pub fn order_all(buyer: Buyer, edit tx: Tx, supplier_id: Int, terms: Terms) -> Int? {
+pub fn order_all(buyer: Buyer, edit tx: Tx, supplier_id: Int) -> Int? {
+  terms = read_terms(edit tx, supplier_id)
   lines = pooling.plan_all(read_pools(edit tx, supplier_id), terms.minimum_order)
   if lines.is_empty() { return none }
   place_order(
@@ -32,8 +33,10 @@ pub fn order_all(buyer: Buyer, edit tx: Tx, supplier_id: Int, terms: Terms) -> I
   )
 }
 
-pub fn find_terms(edit tx: Tx, supplier_id: Int) -> Terms? {
-  tx.one<Terms>("select lead_days, minimum_order from supplier where id = {supplier_id}")
+fn read_terms(edit tx: Tx, supplier_id: Int) -> Terms {
+  row.required(
+    tx.one<Terms>("select lead_days, minimum_order from supplier where id = {supplier_id}")
+  )
 }
 
 data Item is Row { item_id: Int, case_size: CaseSize, case_price: CasePrice, is_available: Bool }

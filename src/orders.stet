@@ -6,13 +6,14 @@ import sql { Row }
 import time { Date }
 import server/db { Page, Tx }
 import server/http { Created }
+import server/row
 import ./access { Buyer, Credential }
 import ./amounts { Money }
 import ./fields { Paging }
+import ./locks
 import ./ordering
 import ./replies { Saved, saved }
 import ./routes { Routes }
-import ./turns
 
 pub fn add_routes(edit router: any Routes of Credential) {
   router.add_query("GET /orders", list_orders)
@@ -80,9 +81,8 @@ pub fn find(buyer: Buyer, edit tx: Tx, id: Int) -> Order? {
 fn show_order(buyer: Buyer, edit tx: Tx, id: Int) -> Order { error.found(find(buyer, edit tx, id)) }
 
 fn order_now(buyer: Buyer, edit tx: Tx, supplier_id: Int) -> Saved {
-  turns.for_supplier(edit tx, supplier_id)
-  terms = error.found(ordering.find_terms(edit tx, supplier_id))
-  id = ordering.order_all(buyer, edit tx, supplier_id, terms)
+  locks.supplier_or_404(edit tx, supplier_id)
+  id = ordering.order_all(buyer, edit tx, supplier_id)
     else fail error.conflict("Nothing is waiting to be ordered.", code: "nothing_to_order")
   saved(id)
 }
@@ -91,13 +91,13 @@ fn show_placed(buyer: Buyer, edit tx: Tx, id: Int) -> Created<Order>? {
   Created(try find(buyer, edit tx, id))
 }
 
-// Fails with 404 if there's no such order.
-pub fn status_of(edit tx: Tx, id: Int) -> Status {
-  error.found(tx.one<Status>("select status from purchase_order where id = {id}"))
+pub fn find_status(edit tx: Tx, id: Int) -> Status? {
+  tx.one<Status>("select status from purchase_order where id = {id}")
 }
 
+// This is for a change that has the order's lock.
 pub fn check_open(edit tx: Tx, id: Int) {
-  if status_of(edit tx, id) != :open {
+  if row.required(find_status(edit tx, id)) != :open {
     fail error.conflict("Nothing more is expected on that order.", code: "not_open")
   }
 }

@@ -4,12 +4,12 @@ import json { Json }
 import time { Date }
 import server/db { Tx }
 import ./access { Credential, Person }
+import ./locks
 import ./places
 import ./replies { Saved, saved }
 import ./requests { Heading }
 import ./reviews
 import ./routes { Routes }
-import ./turns
 
 pub fn add_routes(edit router: any Routes of Credential) {
   router.add_change_then("PATCH /requests/:id", change_date, requests.find)
@@ -30,7 +30,7 @@ fn change_date(person: Person, edit tx: Tx, id: Int, new: NewDate) -> Saved {
     }
   }
 
-  turns.for_request(edit tx, id)
+  locks.request_or_404(edit tx, id)
   request = error.found(requests.find(person, edit tx, id))
   Heading { status, need_by, .. } = request.heading.value
   if status is :rejected | :canceled {

@@ -5,9 +5,9 @@ import time { Date }
 import server/db { Tx }
 import ./access
 import ./amounts { LeadDays }
+import ./locks
 import ./ordering
 import ./pooling
-import ./turns
 
 // Each review is a transaction of its own, which one copy of the server runs. One that was missed
 // while the service was down runs as it starts.
@@ -25,7 +25,7 @@ fn end_of(day: Date) -> Moment { day.start_of_day() + 24h }
 
 fn review_on_time(_: Text, edit tx: Tx, key: Str) {
   supplier_id = key.to_int() else panic("a supplier's id is a number")
-  turns.for_supplier(edit tx, supplier_id)
+  locks.supplier_or_404(edit tx, supplier_id)
   today = time.date(Clock.now())
   ordering.order_due(edit tx, supplier_id, today)
   tx.execute(
@@ -33,14 +33,14 @@ fn review_on_time(_: Text, edit tx: Tx, key: Str) {
   )
 }
 
-// Orders whatever can't wait for tomorrow, for a change that has the supplier's turn.
+// Orders whatever can't wait for tomorrow, for a change that has the supplier's lock.
 pub fn review(edit tx: Tx, supplier_id: Int) {
   today = time.date(Clock.now())
   ordering.order_due(edit tx, supplier_id, today)
 
   // On a copy whose clock hasn't reached midnight, this moves the time back, so that what it has
   // left waiting is reviewed again. It leaves a review that's due alone, since that may have locked
-  // its row and be waiting for this change's turn.
+  // its row and be waiting for this change to end.
   tx.execute("""
     update {access.reviews()} set due_at = {end_of(today)}
     where supplier_id = {supplier_id} and due_at > {end_of(today)}

@@ -1,5 +1,4 @@
 // Suppliers and their terms. Anyone may read them, and buyers keep them up to date.
-import error
 import json { Json }
 import sql { Row }
 import server/db { Page, Tx }
@@ -8,10 +7,10 @@ import server/row
 import ./access { Buyer, Credential, Person }
 import ./amounts { LeadDays, MinimumOrder }
 import ./fields { Name, Paging }
+import ./locks
 import ./replies { Saved, saved }
 import ./reviews
 import ./routes { Routes }
-import ./turns
 
 pub fn add_routes(edit router: any Routes of Credential) {
   router.add_query("GET /suppliers", list_suppliers)
@@ -39,8 +38,8 @@ fn add_supplier(_: Buyer, edit tx: Tx, new: Details) -> Saved {
 }
 
 fn change_supplier(_: Buyer, edit tx: Tx, id: Int, patch: http.Patch<Details>) -> Saved {
-  turns.for_supplier(edit tx, id)
-  new = patch.applied_to(error.found(tx.one<Details>("select * from supplier where id = {id}")))
+  locks.supplier_or_404(edit tx, id)
+  new = patch.applied_to(row.required(tx.one<Details>("select * from supplier where id = {id}")))
   tx.execute("""
     update supplier
     set name = {new.name}, lead_days = {new.lead_days}, minimum_order = {new.minimum_order}

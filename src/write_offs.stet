@@ -10,10 +10,10 @@ import ./access { Buyer, Credential }
 import ./amounts { Money }
 import ./drawing
 import ./fields { Name, Paging }
+import ./locks
 import ./replies { Saved, saved }
 import ./routes { Routes }
 import ./stock { Withdrawal }
-import ./turns
 
 pub fn add_routes(edit router: any Routes of Credential) {
   router.add_query("GET /write-offs", list_write_offs)
@@ -26,10 +26,11 @@ type Units = Int where it >= 1
 data NewWriteOff is Json { item_id: Int, units: Units, reason: Name }
 
 fn write_off(buyer: Buyer, edit tx: Tx, new: NewWriteOff) -> Saved {
+  // The item is named in the body, so an unknown one gets 400, and not the lock's 404.
   found = tx.one<Int>("select id from item where id = {new.item_id}")
   item_id = error.check_field("item_id", found, "isn't an item")
 
-  turns.for_item(edit tx, item_id)
+  locks.item_or_404(edit tx, item_id)
   var lots = stock.find_lots(edit tx, [item_id]).swap_remove(item_id) else []
   parts = drawing.draw(edit lots, new.units).filter(part => part.units > 0)
   if parts.sum(part => part.units) < new.units {

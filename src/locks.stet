@@ -1,8 +1,8 @@
-// Changes that could affect each other take turns, first come first served, across all copies of
-// the server. A turn lasts until the commit, so a long change is never undone by a short one.
+// Changes that could affect each other wait for a lock, first come first served, across all copies
+// of the server. A lock lasts until the commit, so a long change is never undone by a short one.
 //
-// Transactions are read committed, so only a turn keeps what a change has read from going stale. It
-// has to be taken before those rows are read. To rule out deadlocks, the accounts' turn comes
+// Transactions are read committed, so only a lock keeps what a change has read from going stale. It
+// has to be taken before those rows are read. To rule out deadlocks, the accounts' lock comes
 // first, and then suppliers' in the order of their ids.
 import error
 import sql
@@ -10,19 +10,21 @@ import server/db { Tx }
 
 // ## Suppliers
 
-// A supplier's turn covers its terms, items, stock and orders, and the requests for its items. Each
-// of these fails with 404 if there's no such row.
-pub fn for_supplier(edit tx: Tx, id: Int) { wait_for(edit tx, "id = {id}") }
+// A supplier's lock covers its terms, items, stock and orders, and the requests for its items.
+//
+// With no such row there's nothing to lock, and the change has to stop, or it could go on to find a
+// row that was added since. None of these rows is ever deleted, so one that's locked is there.
+pub fn supplier_or_404(edit tx: Tx, id: Int) { wait_for(edit tx, "id = {id}") }
 
-pub fn for_item(edit tx: Tx, id: Int) {
+pub fn item_or_404(edit tx: Tx, id: Int) {
   wait_for(edit tx, "id = (select supplier_id from item where item.id = {id})")
 }
 
-pub fn for_order(edit tx: Tx, id: Int) {
+pub fn order_or_404(edit tx: Tx, id: Int) {
   wait_for(edit tx, "id = (select supplier_id from purchase_order placed where placed.id = {id})")
 }
 
-pub fn for_request(edit tx: Tx, id: Int) {
+pub fn request_or_404(edit tx: Tx, id: Int) {
   wait_for(edit tx, """
     id in (
       select item.supplier_id from request_line line join item on item.id = line.item_id
@@ -44,9 +46,9 @@ fn wait_for(edit tx: Tx, which: sql.Fragment<Suppliers>) {
 
 // ## Accounts
 
-// Every caller's change shares this turn, so their role and token stay as they were checked. These
+// Every caller's change shares this lock, so their role and token stay as they were checked. These
 // two do nothing in a transaction that only reads.
-pub fn share_accounts(edit tx: Tx) {
+pub fn accounts_shared(edit tx: Tx) {
   _ = tx.all<Text>("""
     select pg_advisory_xact_lock_shared(hashtextextended(current_schema() || '.account', 0))::text
     where current_setting('transaction_read_only') = 'off'
@@ -54,7 +56,7 @@ pub fn share_accounts(edit tx: Tx) {
 }
 
 // Waits for the callers' changes that have begun, and holds back the rest.
-pub fn for_accounts(edit tx: Tx) {
+pub fn accounts_exclusive(edit tx: Tx) {
   _ = tx.all<Text>("""
     select pg_advisory_xact_lock(hashtextextended(current_schema() || '.account', 0))::text
     where current_setting('transaction_read_only') = 'off'

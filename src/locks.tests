@@ -14,13 +14,13 @@ import ./writes { prepare_writes, writes }
 with scenarios
 with Keys, KeyChecks = test_keys()
 
-// Has the first supplier's turn for a second, as a large order would. `meanwhile` begins during it.
+// Has the first supplier's lock for a second, as a large order would. `meanwhile` begins during it.
 fn while_acme_is_busy<R: Copy + Owned>(meanwhile: concurrent fn() -> R) -> R {
   (_, result) = tasks.all(
     () => {
       with db.Pool = db.new_pool(), db.Db = test_db.of_scene() {
         db.transaction_no_retry(tx => {
-          for_supplier(edit tx, 1)
+          supplier_or_404(edit tx, 1)
           wait(1s)
         })
       }
@@ -41,7 +41,7 @@ fn waits(call: fn() -> Reply) -> Bool {
   Clock.now() - began > 300ms
 }
 
-// These read nothing that a supplier's turn covers, but for whether an item is available.
+// These read nothing that a supplier's lock covers, but for whether an item is available.
 const without_supplier: List<Str> = [
   "POST /departments",
   "POST /accounts",
@@ -52,7 +52,7 @@ const without_supplier: List<Str> = [
   "POST /requests",
 ]
 
-test "every other write waits for its supplier's turn, and then succeeds" {
+test "every other write waits for its supplier's lock, and then succeeds" {
   with_server(() => {
     prepare_writes()
     ada = add_person("ada", "admin", 1)
@@ -104,7 +104,7 @@ test "writes whose bodies are slow to come don't hold up others" {
   })
 }
 
-test "the daily review waits its turn, and goes by what was saved before it" {
+test "the daily review waits for its lock, and goes by what was saved before it" {
   with_server(() => {
     Office { ann, meg, pens, paper, .. } = open_office()
     ids = [pens, paper].map(item => approved(ann, "2027-03-07", [(item, 1)]))
@@ -213,7 +213,8 @@ fn outcome(send: fn(Office) -> List<Int>) -> List<Text> {
   seen
 }
 
-// A change that read anything before its turn would miss what those ahead of it went on to save.
+// A change that read anything before it had its lock would miss what those ahead of it went on to
+// save.
 test "changes that wait together end just as they would one after another" {
   set_time_limit(10m)
   var rng = random.new(each(0..20))
