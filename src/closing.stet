@@ -20,7 +20,9 @@ data Closing is Json { reorder: Bool }
 fn close(buyer: Buyer, edit tx: Tx, id: Int, closing: Closing) -> Saved {
   // What goes back to the pool is offered stock before it can be ordered again.
   claim if succeeds and closing.reorder { filling.fill_pools returned _ }
-  claim before reviews.review(_, _) { not closing.reorder or filling.fill_pools returned _ }
+  claim before reviews.review_after_change(_, _) {
+    not closing.reorder or filling.fill_pools returned _
+  }
 
   locks.order_or_404(edit tx, id)
   orders.check_open(edit tx, id)
@@ -49,6 +51,7 @@ fn close(buyer: Buyer, edit tx: Tx, id: Int, closing: Closing) -> Saved {
     filling.fill_pools(buyer, edit tx, item_ids)
   }
 
-  reviews.review(edit tx, supplier_id)  // What went back to the pool may be past its last safe day.
+  // What went back to the pool may be past its last safe day.
+  reviews.review_after_change(edit tx, supplier_id)
   saved(id)
 }

@@ -75,13 +75,7 @@ fn cancel(person: Person, edit tx: Tx, id: Int) -> Saved {
     fail error.conflict("It has already been canceled.", code: "nothing_to_cancel")
   }
 
-  if not request.is_outstanding() {
-    fail error.conflict(
-      "None of it is waiting to be ordered or is on order.",
-      code: "nothing_to_cancel",
-    )
-  }
-
+  request.check_outstanding(code: "nothing_to_cancel")
   tx.must_change("update {access.visible_requests(person)} set status = 'canceled' where id = {id}")
   drop_unordered(edit tx, id)
   saved(id)

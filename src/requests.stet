@@ -56,8 +56,13 @@ pub Line is Row
 pub data Request { heading: format.Flat<Heading>, lines: List<Line> }
 pub Request is Json
 
-pub fn Request.is_outstanding(self) -> Bool {
-  @lines.any(line => line.unordered > 0 or line.on_order > 0)
+// Refuses with 409 and this code, unless some of the request is still to come.
+pub fn Request.check_outstanding(self, code: error.Sentence) {
+  claim succeeds == @lines.any(line => line.unordered > 0 or line.on_order > 0)
+
+  if not @lines.any(line => line.unordered > 0 or line.on_order > 0) {
+    fail error.conflict("None of it is waiting to be ordered or is on order.", code)
+  }
 }
 
 // ## Reading

@@ -37,13 +37,7 @@ fn change_date(person: Person, edit tx: Tx, id: Int, new: NewDate) -> Saved {
     fail error.conflict("It has been rejected or canceled.", code: "nothing_to_change")
   }
 
-  if not request.is_outstanding() {
-    fail error.conflict(
-      "None of it is waiting to be ordered or is on order.",
-      code: "nothing_to_change",
-    )
-  }
-
+  request.check_outstanding(code: "nothing_to_change")
   requests.check_need_by(new.need_by)
 
   tx.must_change(

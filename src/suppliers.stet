@@ -46,7 +46,7 @@ fn change_supplier(_: Buyer, edit tx: Tx, id: Int, patch: http.Patch<Details>) -
     where id = {id}
     """)
 
-  reviews.review(edit tx, id)  // A longer lead time may leave no time to wait.
+  reviews.review_after_change(edit tx, id)  // A longer lead time may leave no time to wait.
   saved(id)
 }
 
