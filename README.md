@@ -207,7 +207,7 @@ no time to wait, is only tested.
 - That a change of date leaves what was asked for, the orders and the charges alone, and that one
   that's refused changes nothing. Each history compares the tables before and after.
 - Who may call each route, even if they lose their role or token during the call.
-- That a field or a filter which a route doesn't take gets 400, and changes nothing. arrivals.tests
+- That a field or a filter which a route doesn't take gets 400, and changes nothing. screening.tests
   tries every route.
 - Races, retries and crashes. The database doesn't make transactions serializable, so each write has
   to take its lock before it reads. locks.tests checks which routes wait, and that writes which wait
@@ -229,6 +229,6 @@ for 20,000.
 
 In src/, pooling, packing, sharing and drawing are the pure rules, and tracing proves that the first
 three fit together. ordering, reviews, filling and stock save what they decide, places keeps where
-each share is in the cases, access says who may see what, locks says which writes wait for each other, arrivals has what comes before any route, and
+each share is in the cases, access says who may see what, locks says which writes wait for each other, screening has what comes before any route, and
 database has the tables. The other modules are routes. When a rule changes, change model.tests or
 views.tests with it.

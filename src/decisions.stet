@@ -17,7 +17,13 @@ pub fn add_routes(edit router: any Routes of Credential) {
   router.add_change_then("POST /requests/:id/cancel", cancel, requests.find)
 }
 
-data Case is Row { id: Int, requester_id: Int, department_id: Int, need_by: Date, status: Status }
+data Request is Row {
+  id: Int,
+  requester_id: Int,
+  department_id: Int,
+  need_by: Date,
+  status: Status,
+}
 
 fn approve(person: Person, edit tx: Tx, id: Int) -> Saved {
   // The request is offered stock before anything can be ordered for it.
@@ -26,9 +32,9 @@ fn approve(person: Person, edit tx: Tx, id: Int) -> Saved {
     filling.fill_request(request_id: id) returned _
   }
 
-  case = decide(person, edit tx, id, :approved)
-  filling.fill_request(edit tx, id, case.need_by)
-  reviews.review_for_request(edit tx, id, case.need_by)
+  request = decide(person, edit tx, id, :approved)
+  filling.fill_request(edit tx, id, request.need_by)
+  reviews.review_for_request(edit tx, id, request.need_by)
   saved(id)
 }
 
@@ -38,31 +44,31 @@ fn reject(person: Person, edit tx: Tx, id: Int) -> Saved {
   saved(id)
 }
 
-fn decide(person: Person, edit tx: Tx, id: Int, status: Status) -> Case {
+fn decide(person: Person, edit tx: Tx, id: Int, status: Status) -> Request {
   locks.request_or_404(edit tx, id)
-  case = error.found(tx.find<Case>(access.visible_requests(person), id))
-  if not person.may_decide(case.requester_id, case.department_id) {
+  request = error.found(tx.find<Request>(access.visible_requests(person), id))
+  if not person.may_decide(request.requester_id, request.department_id) {
     fail error.forbidden(
       "A request is decided by a manager of its department who didn't submit it."
     )
   }
 
-  if case.status != :submitted {
+  if request.status != :submitted {
     fail error.conflict("It has already been decided or canceled.", code: "already_decided")
   }
 
-  save_decision(person, edit tx, case, status)
-  case
+  save_decision(person, edit tx, request, status)
+  request
 }
 
-fn save_decision(person: Person, edit tx: Tx, case: Case, status: Status) {
-  proved require case.status == :submitted and case.requester_id != person.id
+fn save_decision(person: Person, edit tx: Tx, request: Request, status: Status) {
+  proved require request.status == :submitted and request.requester_id != person.id
   proved require person.role == :admin
-    or (person.role == :manager and person.department_id == case.department_id)
+    or (person.role == :manager and person.department_id == request.department_id)
 
   tx.must_change("""
     update {access.visible_requests(person)}
-    set status = {status}, decided_by = {person.id}, decided_at = now() where id = {case.id}
+    set status = {status}, decided_by = {person.id}, decided_at = now() where id = {request.id}
     """)
 }
 

@@ -16,7 +16,7 @@ import ./orders
 import ./pooling { Demand }
 import ./replies { Saved, saved }
 import ./routes { Routes }
-import ./sharing { Arrival, HandOut, Split }
+import ./sharing { Batch, HandOut, Split }
 import ./stock
 
 pub fn add_routes(edit router: any Routes of Credential) {
@@ -75,19 +75,19 @@ fn receive(buyer: Buyer, edit tx: Tx, order_id: Int, new: NewDelivery) -> Saved 
 data LineKey { delivery_id: Int, order_id: Int, item_id: Int }
 
 fn receive_line(edit tx: Tx, delivery_id: Int, order_id: Int, line: NewLine, awaited: [Demand]) {
-  arrival = check_against_order(edit tx, order_id, line)
-  split = sharing.split(awaited, arrival)
+  batch = check_against_order(edit tx, order_id, line)
+  split = sharing.split(awaited, batch)
 
   key = LineKey { delivery_id, order_id, item_id: line.item_id }
   save_line(edit tx, key, line.units, split)
-  stock.add_surplus(edit tx, delivery_id, line.item_id, arrival, split)
+  stock.add_surplus(edit tx, delivery_id, line.item_id, batch, split)
   save_hand_outs(edit tx, key, split.hand_outs.filter(given => given.units > 0))
 }
 
 data Ordered is Row { cases: Int, case_size: CaseSize, case_price: CasePrice, received: Size }
 
 // Returns the line's units at their order's price, or refuses them if they aren't still to come.
-fn check_against_order(edit tx: Tx, order_id: Int, line: NewLine) -> Arrival {
+fn check_against_order(edit tx: Tx, order_id: Int, line: NewLine) -> Batch {
   Ordered { cases, case_size, case_price, received } = tx.one<Ordered>(
     "select * from order_line where order_id = {order_id} and item_id = {line.item_id}"
   ) else fail error.bad_request("An item isn't in this order.")
@@ -96,7 +96,7 @@ fn check_against_order(edit tx: Tx, order_id: Int, line: NewLine) -> Arrival {
     fail error.conflict("That's more of an item than is still to come.", code: "more_than_ordered")
   }
 
-  Arrival { units: line.units, earlier_units: received, case_size, case_price }
+  Batch { units: line.units, earlier_units: received, case_size, case_price }
 }
 
 fn save_line(edit tx: Tx, key: LineKey, units: Int, split: Split) {

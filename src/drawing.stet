@@ -4,10 +4,10 @@ import sql { Row }
 import ./amounts { Money }
 import ./packing { is_ahead }
 import ./pooling { Demand }
-import ./sharing { Arrival, cents_for, is_within_a_cent }
+import ./sharing { Batch, cents_for, is_within_a_cent }
 
-// What's left of one delivery's surplus. It's priced as if those units had just arrived.
-pub data Lot { delivery_id: Int, rest: Arrival }
+// What's left of one delivery's surplus. Each unit keeps the price that it had in the delivery.
+pub data Lot { delivery_id: Int, rest: Batch }
 pub Lot is Row
 
 // What's taken from one lot.
@@ -18,7 +18,7 @@ pub data Filled { demand: Demand, parts: List<Part> }
 
 spec fn units_in(lots: [Lot]) -> Int { lots.sum(lot => lot.rest.units) }
 
-spec fn worth(rest: Arrival) -> Int {
+spec fn worth(rest: Batch) -> Int {
   cents_for(rest.earlier_units + rest.units, rest) - cents_for(rest.earlier_units, rest)
 }
 

@@ -6,7 +6,7 @@ fn demand(request_id: Int, day: Int, units: Quantity) -> Demand {
 }
 
 fn end_of_a_dozen(delivery_id: Int, units: Size, case_price: CasePrice) -> Lot {
-  Lot { delivery_id, rest: Arrival { units, earlier_units: 12 - units, case_size: 12, case_price } }
+  Lot { delivery_id, rest: Batch { units, earlier_units: 12 - units, case_size: 12, case_price } }
 }
 
 fn described(parts: [Part]) -> List<Text> {

@@ -12,7 +12,6 @@ import server/http
 import server/slots { Slots }
 import ./access { Credential, Role }
 import ./accounts
-import ./arrivals { Arrivals }
 import ./cases
 import ./closing
 import ./database
@@ -26,6 +25,7 @@ import ./requests
 import ./rescheduling
 import ./reviews
 import ./routes { Listing, Routes }
+import ./screening { Screening }
 import ./stock
 import ./suppliers
 import ./tracing
@@ -73,7 +73,7 @@ fn main() {
     fail config.invalid("ADMIN_TOKEN", "it's under 16 bytes, so it could be guessed")
   }
 
-  http_config = http.Config { max_body: arrivals.max_body, staff_role: Int(Role.admin) }
+  http_config = http.Config { max_body: screening.max_body, staff_role: Int(Role.admin) }
 
   // Check the settings first, since a migration can't be undone.
   http_config.validate(host)
@@ -99,7 +99,7 @@ fn main() {
           request => access.sign_in(request, admin_token),
           http.json_errors,
           set_up,
-          order: Arrivals { listing: list_routes(), max_writes },
+          order: Screening { listing: list_routes(), max_writes },
         )
       }
     })

@@ -1,7 +1,7 @@
 // What a route takes is worked out from its handler's parameters, so that it's only said once.
 //
 // The library's router can't be asked for that. So main runs each module's `add_routes` on a
-// `Listing` as well as on the router, and arrivals.stet refuses whatever isn't listed.
+// `Listing` as well as on the router, and screening.stet refuses whatever isn't listed.
 import error
 import format
 import json

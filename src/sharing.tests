@@ -6,7 +6,7 @@ fn demand(request_id: Int, day: Int, units: Quantity) -> Demand {
 }
 
 fn shared_out(awaited: [Demand], units: Size) -> (List<(Int, Int)>, Int) {
-  shared = split(awaited, Arrival { units, earlier_units: 0, case_size: 12, case_price: 30 })
+  shared = split(awaited, Batch { units, earlier_units: 0, case_size: 12, case_price: 30 })
   (shared.hand_outs.map(given => (given.awaited.request_id, given.units)), shared.surplus)
 }
 
@@ -20,15 +20,15 @@ test "a short delivery goes to the earliest date, and then to the older request"
 
 test "a case's price is shared to the cent, even if its units come one at a time" {
   charges = [0, 1, 2].map(earlier_units => {
-    arrival = Arrival { units: 1, earlier_units, case_size: 3, case_price: 10 }
-    split([demand(1, 10, 3 - earlier_units)], arrival).hand_outs[0].charge
+    batch = Batch { units: 1, earlier_units, case_size: 3, case_price: 10 }
+    split([demand(1, 10, 3 - earlier_units)], batch).hand_outs[0].charge
   })
 
   expect charges == [3.33, 3.33, 3.34]
 }
 
 test "surplus bears its own part of the price" {
-  arrival = Arrival { units: 12, earlier_units: 0, case_size: 12, case_price: 10 }
-  shared = split([demand(1, 10, 5)], arrival)
+  batch = Batch { units: 12, earlier_units: 0, case_size: 12, case_price: 10 }
+  shared = split([demand(1, 10, 5)], batch)
   expect shared.hand_outs[0].charge == 4.16 and shared.surplus_charge == 5.84
 }

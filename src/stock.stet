@@ -10,7 +10,7 @@ import ./amounts { Money }
 import ./drawing { Lot, Part }
 import ./fields { Paging }
 import ./routes { Routes }
-import ./sharing { Arrival, Split }
+import ./sharing { Batch, Split }
 
 pub fn add_routes(edit router: any Routes of Credential) {
   router.add_query("GET /stock", list_stock)
@@ -35,7 +35,7 @@ fn list_stock(_: Buyer, edit tx: Tx, filter: Filter, paging: Paging) -> Page<Sto
 // ## Adding
 
 // A delivery's surplus is the last of its units, so those that were handed out come before it.
-pub fn add_surplus(edit tx: Tx, delivery_id: Int, item_id: Int, delivered: Arrival, split: Split) {
+pub fn add_surplus(edit tx: Tx, delivery_id: Int, item_id: Int, delivered: Batch, split: Split) {
   if split.surplus == 0 { return }
   earlier_units = delivered.earlier_units + delivered.units - split.surplus
   tx.execute("""

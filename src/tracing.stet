@@ -3,7 +3,7 @@
 import ./amounts { CaseSize }
 import ./packing { Share, count_in_case, has_each_request_once, is_ahead, units_ahead }
 import ./pooling { Demand, Line }
-import ./sharing { Arrival }
+import ./sharing { Batch }
 
 spec fn has_no_gaps(shares: [Share]) -> Bool {
   every i, share in shares {
@@ -107,16 +107,16 @@ spec fn still_awaited(shares: [Share], arrived: Int) -> [Demand] {
 
 // If the deliveries so far went by the cases, then so does the next, whatever its size. That's true
 // before the first one, so it's true of them all.
-pub proof fn deliveries_follow_the_cases(demands: [Demand], awaited: [Demand], arrival: Arrival) {
+pub proof fn deliveries_follow_the_cases(demands: [Demand], awaited: [Demand], batch: Batch) {
   require has_each_request_once(demands)
-  require is_permutation(awaited, still_awaited(packing.pack(demands), arrival.earlier_units))
+  require is_permutation(awaited, still_awaited(packing.pack(demands), batch.earlier_units))
 
   claim every share in packing.pack(demands) {
-    every given in sharing.split(awaited, arrival).hand_outs {
+    every given in sharing.split(awaited, batch).hand_outs {
       if given.awaited.request_id == share.demand.request_id {
         given.units
-          == packed_among(share, arrival.earlier_units + arrival.units)
-            - packed_among(share, arrival.earlier_units)
+          == packed_among(share, batch.earlier_units + batch.units)
+            - packed_among(share, batch.earlier_units)
       }
     }
   }
@@ -127,23 +127,23 @@ pub proof fn deliveries_follow_the_cases(demands: [Demand], awaited: [Demand], a
   prove every at in 0..shares.size {
     every rest in awaited {
       if rest.request_id == shares[at].demand.request_id {
-        is_rest_of(rest, shares[at], arrival.earlier_units)
-          and units_ahead(awaited, rest) == max(shares[at].first_unit - arrival.earlier_units, 0)
+        is_rest_of(rest, shares[at], batch.earlier_units)
+          and units_ahead(awaited, rest) == max(shares[at].first_unit - batch.earlier_units, 0)
       }
     }
   } by {
-    keeps_its_place(shares, at, awaited, arrival.earlier_units)
+    keeps_its_place(shares, at, awaited, batch.earlier_units)
   }
 }
 
 // After a change of date, what's awaited is packed again behind the units that have come. The next
 // delivery goes by that, whatever the earlier ones did.
-pub proof fn delivery_follows_a_repacking(awaited: [Demand], arrival: Arrival) {
+pub proof fn delivery_follows_a_repacking(awaited: [Demand], batch: Batch) {
   require has_each_request_once(awaited)
 
   claim every share in packing.pack(awaited) {
-    every given in sharing.split(awaited, arrival).hand_outs {
-      if given.awaited == share.demand { given.units == packed_among(share, arrival.units) }
+    every given in sharing.split(awaited, batch).hand_outs {
+      if given.awaited == share.demand { given.units == packed_among(share, batch.units) }
     }
   }
 }

@@ -11,26 +11,27 @@ pub const max_body = 65_536
 
 // A write keeps its connection to the database while it waits for a lock. So only `max_writes`
 // begin at once, on all cores together, and the other connections are left for reads and reviews.
-pub data Arrivals { listing: Listing, max_writes: Int }
+pub data Screening { listing: Listing, max_writes: Int }
 
-pub Arrivals is http.Order<Credential> {
+// The library's Order is the order of a call's steps, and has nothing to do with purchase orders.
+pub Screening is http.Order<Credential> {
   fn answer(
     self,
-    edit arrived: http.Arrived<Credential>,
+    edit call: http.Arrived<Credential>,
     steps: http.OrderSteps<Credential>,
   ) -> http.Response {
-    arrived.require_path()
-    route = arrived.require_route()
-    arrived.require_caller()
-    arrived.read_body(steps, max_body)  // before its slot, so a slow client keeps nobody waiting
+    call.require_path()
+    route = call.require_route()
+    call.require_caller()
+    call.read_body(steps, max_body)  // before its slot, so a slow client keeps nobody waiting
     method = if route.method == "HEAD" { "GET" } else { route.method }
-    inputs = @listing.find("{method} {arrived.pattern(route)}")
+    inputs = @listing.find("{method} {call.pattern(route)}")
       else panic("every route is added through routes.stet")
-    check_query(arrived.request(), inputs.parameters)
-    if not inputs.has_body { check_no_fields(arrived.body()) }
+    check_query(call.request(), inputs.parameters)
+    if not inputs.has_body { check_no_fields(call.body()) }
 
-    if not route.writes { return arrived.run(steps, route) }
-    slots.run_when_free("writes", () => @max_writes, 30s, () => arrived.run(steps, route))
+    if not route.writes { return call.run(steps, route) }
+    slots.run_when_free("writes", () => @max_writes, 30s, () => call.run(steps, route))
       else fail error.unavailable("too many writes are waiting")
   }
 }
