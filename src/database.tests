@@ -3,7 +3,7 @@ import sql
 import server/scenarios
 import server/test_db
 import ./helpers {
-  Office, act, admin, approved, ask, deliver, in_stock, listed, open_office,
+  Office, act, admin, approved, ask, deliver, in_stock, listed, migrations_before, open_office,
   open_with_five_in_stock, open_with_seven_ordered, order_now, test_keys, with_server, write_off,
 }
 import ./main
@@ -11,11 +11,13 @@ import ./main
 with scenarios
 with Keys, KeyChecks = test_keys()
 
-// Runs a change that no route would make, and returns what the database says against it.
+// Runs a change that no route would make, and returns the name of the constraint or the rule that
+// it breaks, or else what the database says against it.
 fn objection(change: sql.Statement) -> Text {
   with db.Pool = db.new_pool(), db.Db = test_db.of_scene() {
     _ = db.execute(change) catch e {
-      return if e.cause is :constraint(name) { name } else { "{e}" }
+      if e.cause is :constraint(name) { return name }
+      return "{e}".trim_prefix("it broke the rule ")
     }
   }
 
@@ -29,18 +31,15 @@ test "the database refuses a write that breaks a rule" {
     expect ask(ann, "2027-03-25", [(pens, 1)]).int_at("id") == 2
     expect deliver(bea, order_now(acme).int_at("id"), "A", [(pens, 3)]).status() == 201
 
-    expect objection("update order_line set surplus = surplus + 1")
-      .contains("cases_are_accounted_for")
-    expect objection("update request_line set unordered = 1")
-      .contains("requested_units_are_accounted_for")
-    expect objection("update delivery_line set units = 4").contains("deliveries_are_accounted_for")
-    expect objection("update share set awaited = 4, received = 4")
-      .contains("received_was_handed_out")
-    expect objection("update hand_out set charge = charge + 0.01").contains("charges_add_up")
-    expect objection("update request set status = 'submitted'").contains("decision_is_final")
-    expect objection("update request set decided_by = requester_id").contains("decided_by_another")
-    expect objection("update request set status = 'approved' where id = 2")
-      .contains("decided_by_someone")
+    expect objection("update order_line set surplus = surplus + 1") == "cases_are_accounted_for"
+    expect objection("update request_line set unordered = 1") == "requested_units_are_accounted_for"
+    expect objection("update delivery_line set units = 4") == "deliveries_are_accounted_for"
+    expect objection("update share set awaited = 4, received = 4") == "received_was_handed_out"
+    expect objection("update hand_out set charge = charge + 0.01") == "charges_add_up"
+    expect objection("update request set status = 'submitted'")
+      == "decision_is_final_but_for_its_date"
+    expect objection("update request set decided_by = requester_id") == "decided_by_another"
+    expect objection("update request set status = 'approved' where id = 2") == "decided_by_someone"
 
     expect objection("""
       with placed as (
@@ -49,14 +48,14 @@ test "the database refuses a write that breaks a rule" {
       insert into order_line (order_id, item_id, cases, case_size, case_price, surplus)
       select id, 1, 1, 12, 49.99, 12 from placed
       """)
-      .contains("order_meets_minimum")
+      == "order_meets_minimum"
 
     expect objection("""
       with retired as (update item set is_available = false where id = 2)
       insert into order_line (order_id, item_id, cases, case_size, case_price, surplus)
       values (1, 2, 1, 10, 50, 10)
       """)
-      .contains("extra_cases_are_available")
+      == "extra_cases_are_available"
 
     expect objection("""
       with line as (update order_line set surplus = surplus - 1),
@@ -64,7 +63,7 @@ test "the database refuses a write that breaks a rule" {
       insert into share (order_id, item_id, request_id, first_unit, units, awaited)
       values (1, 1, 2, 8, 1, 1)
       """)
-      .contains("only_approved_is_ordered")
+      == "only_approved_is_ordered"
   })
 }
 
@@ -81,7 +80,7 @@ test "the database refuses to skip an approval, forget a request or rewrite a ch
         update request set status = 'approved', decided_by = (select id from account where name = {name})
         where id = 3
         """)
-        .contains("decided_by_its_manager")
+        == "decided_by_its_manager_of_the_time"
     }
 
     // Ann has account 2, in department 1, and her manager has account 3.
@@ -89,16 +88,15 @@ test "the database refuses to skip an approval, forget a request or rewrite a ch
       insert into request (requester_id, department_id, need_by, note, status, decided_by)
       values (2, 1, '2027-03-25', '', 'approved', 3)
       """)
-      .contains("request_starts_undecided")
+      == "request_starts_undecided"
 
-    expect objection("delete from request_line where request_id = 3")
-      .contains("request_lines_are_kept")
-    expect objection("delete from review").contains("supplier_is_reviewed")
+    expect objection("delete from request_line where request_id = 3") == "request_lines_are_kept"
+    expect objection("delete from review") == "supplier_is_reviewed"
     expect objection("update order_line set case_price = 60 where item_id = {paper}")
-      .contains("order_keeps_its_terms")
+      == "order_keeps_its_terms"
     expect objection("update purchase_order set status = 'closed'")
-      .contains("ended_order_leaves_nobody_waiting")
-    expect objection("update hand_out set charge = 7.50 - charge").contains("hand_out_is_final")
+      == "ended_order_leaves_nobody_waiting"
+    expect objection("update hand_out set charge = 7.50 - charge") == "hand_out_is_final"
     expect objection("""
       insert into delivery (order_id, reference, received_by, received_on)
       values (1, ' a', 1, '2027-03-01')
@@ -129,7 +127,9 @@ test "the database lets an approved request's date change, and nothing else abou
       "update request set submitted_at = '2027-02-01' where id = 1",
     ]
 
-    for change in refused { expect objection(change).contains("decision_is_final") }
+    for change in refused {
+      expect objection(change) == "decision_is_final_but_for_its_date"
+    }
   })
 }
 
@@ -155,7 +155,7 @@ const repeated_notes: Sql = """
   """
 
 test "notes that an older build recorded twice all stay, and can't be recorded again" {
-  older = Migrations.steps[..27]  // These come before note_is_recorded_once.
+  older = migrations_before("create unique index note_is_recorded_once")
   test_db.run(main.main, older, inserts: [repeated_notes], () => {
     for order in 1..=2 {
       for reference in ["DN-1", "dn-1", " DN-1 ", "Dn-1\t"] {
@@ -176,7 +176,7 @@ test "the database refuses to lose stock or change its price" {
     Office { bea, pens, .. } = open_with_seven_ordered()
     expect deliver(bea, 1, "A", [(pens, 11)]).status() == 201
 
-    expect objection("update lot set case_price = 36").contains("lot_is_worth_its_units")
+    expect objection("update lot set case_price = 36") == "lot_is_worth_its_units"
     expect objection("""
       with counted as (update order_line set received = 12),
         noted as (
@@ -184,19 +184,18 @@ test "the database refuses to lose stock or change its price" {
           values (1, 'B', 1, '2027-03-01') returning id)
       insert into delivery_line select id, 1, 1, 1, 1, 2.50 from noted
       """)
-      .contains("surplus_becomes_stock")
+      == "surplus_becomes_stock"
 
-    expect objection("delete from lot").contains("lots_are_kept")
+    expect objection("delete from lot") == "lots_are_kept"
     expect write_off(bea, pens, 1).status() == 201
-    expect objection("update lot set units = 2, case_price = 45").contains("stock_is_accounted_for")
-    expect objection("update lot set value = 9, case_price = 36").contains("stock_value_adds_up")
-    expect objection("update withdrawal set taken_on = '2027-02-01'")
-      .contains("withdrawal_is_final")
-    expect objection("update withdrawal set request_id = 1").contains("withdrawal_has_one_taker")
+    expect objection("update lot set units = 2, case_price = 45") == "stock_is_accounted_for"
+    expect objection("update lot set value = 9, case_price = 36") == "stock_value_adds_up"
+    expect objection("update withdrawal set taken_on = '2027-02-01'") == "withdrawal_is_final"
+    expect objection("update withdrawal set request_id = 1") == "withdrawal_has_one_taker"
     expect objection("""
       with undone as (delete from withdrawal) update lot set units = 4, value = 10, earlier_units = 7
       """)
-      .contains("withdrawals_are_kept")
+      == "withdrawals_are_kept"
   })
 }
 
@@ -214,7 +213,7 @@ test "the database refuses to buy what's in stock, or to hand it out without app
         ordered as (insert into order_line select id, 1, 1, 12, 30, 11 from placed)
       insert into share select id, 1, 2, 0, 1, 1 from placed
       """)
-      .contains("stock_is_used_before_buying")
+      == "stock_is_used_before_buying"
 
     expect objection("""
       with asked as (update request_line set unordered = 0 where request_id = 2),
@@ -222,7 +221,7 @@ test "the database refuses to buy what's in stock, or to hand it out without app
       insert into withdrawal (delivery_id, item_id, request_id, units, value, taken_on)
       select delivery_id, 1, 2, 1, 2.50, '2027-03-01' from cut
       """)
-      .contains("only_approved_is_filled")
+      == "only_approved_is_filled"
   })
 }
 
@@ -261,7 +260,7 @@ const before_stock: List<Sql> = [
 ]
 
 test "surplus that an older build recorded isn't stock, but the rest of its order is" {
-  older = Migrations.steps[..29]  // These come before create_lot.
+  older = migrations_before("create table lot")
   test_db.run(main.main, older, inserts: before_stock, () => {
     fields = ["id", "requester", "units", "charge", "from_stock"]
     expect in_stock().is_empty() and listed(admin(), "/waiting", ["requester"]) == ["bob"]

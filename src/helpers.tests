@@ -18,6 +18,15 @@ pub fn test_keys() -> FakeKeys {
 
 pub fn with_server(scene: fn()) { test_db.run(main.main, database.Migrations.steps, scene) }
 
+// Returns the schema of an older build, which is the migrations before the first that has these
+// words. A step can't be asked for its name.
+pub fn migrations_before(words: Str) -> List<db.Step> {
+  steps = database.Migrations.steps
+  at = steps.find_where(step => step.statement().with_placeholders().contains(words))
+    else panic("a migration has those words")
+  copy steps[..at]
+}
+
 pub fn with_token(name: Str, token: Str) -> TestClient {
   as_user(name).with_header("authorization", "Bearer {token}")
 }

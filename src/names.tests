@@ -6,10 +6,9 @@ import sql
 import tasks
 import server/scenarios { Reply, wait }
 import server/test_db
-import ./database { Migrations }
 import ./helpers {
-  Office, add_person, add_supplier, admin, approved, listed, open_office, order_now, test_keys,
-  with_server,
+  Office, add_person, add_supplier, admin, approved, listed, migrations_before, open_office,
+  order_now, test_keys, with_server,
 }
 import ./main
 
@@ -68,7 +67,7 @@ const near_copies: Sql = """
   """
 
 fn with_near_copies(scene: fn()) {
-  older = Migrations.steps[..47]  // These come before names were compared.
+  older = migrations_before("create unique index department_name_is_its_own")
   test_db.run(main.main, older, inserts: [near_copies], scene)
 }
 
