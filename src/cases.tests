@@ -1,17 +1,15 @@
 import keys { KeyChecks }
 import server/scenarios { Reply }
 import ./helpers {
-  Office, admin, approved, close_order, deliver, listed, open_office, order_now, reschedule,
+  Listed, Office, admin, approved, close_order, deliver, listed, open_office, order_now, reschedule,
   set_minimum, test_keys, with_server,
 }
 
 with scenarios
 with Keys, KeyChecks = test_keys()
 
-data Listed is Json { items: List<Case> }
-
 fn labels(reply: Reply) -> List<Text> {
-  json.decode<Listed>(reply.body).items.map(case => {
+  json.decode<Listed<Case>>(reply.body).items.map(case => {
     parts = case.contents.map(part => "{part.requester} ({part.department}) {part.units}, ")
     "{case.number}: {parts.join("")}surplus {case.surplus}"
   })

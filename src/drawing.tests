@@ -1,9 +1,5 @@
-import time { Date }
-import ./amounts { CasePrice, Quantity }
-
-fn demand(request_id: Int, day: Int, units: Quantity) -> Demand {
-  Demand { request_id, need_by: Date.of(2027, 3, day) else panic("March has that day"), units }
-}
+import ./amounts { CasePrice }
+import ./samples { demand }
 
 fn end_of_a_dozen(delivery_id: Int, units: Size, case_price: CasePrice) -> Lot {
   Lot { delivery_id, rest: Batch { units, earlier_units: 12 - units, case_size: 12, case_price } }

@@ -5,9 +5,9 @@ import tasks
 import server/scenarios { TestClient, wait }
 import ./amounts { Money }
 import ./helpers {
-  Office, act, admin, approved, ask, close_order, deliver, in_stock, listed, open_office,
-  open_with_five_in_stock, open_with_seven_ordered, order_now, progress, received, set_minimum,
-  test_keys, with_server, write_off,
+  Listed, Office, act, admin, approved, ask, close_order, deliver, in_stock, listed, open_office,
+  open_with_five_in_stock, open_with_seven_ordered, order_count, order_now, progress, received,
+  set_minimum, test_keys, with_server, write_off,
 }
 
 with scenarios
@@ -18,8 +18,6 @@ fn from_stock(person: TestClient) -> List<Text> {
   fields = ["requester", "units", "charge", "delivery_id", "order_id"]
   listed(person, "/hand-outs?from_stock=true", fields)
 }
-
-fn order_count() -> Int { admin().get("/orders").int_at("items.size") }
 
 test "a request is filled from stock when it's approved, and nothing is bought" {
   with_server(() => {
@@ -127,11 +125,10 @@ test "what's undecided, rejected, canceled or dropped takes no stock" {
 // ## Calls that come at once
 
 data Counted is Json { units: Int, value: Money = 0, charge: Money = 0 }
-data Listed is Json { items: List<Counted> }
 
 // Adds up the units and the money in a list.
 fn totals(path: Str) -> (Int, Money) {
-  items = json.decode<Listed>(admin().get(path).body).items
+  items = json.decode<Listed<Counted>>(admin().get(path).body).items
   cents = items.sum(each => each.value.units + each.charge.units)
   (items.sum(each => each.units), Money.units(cents))
 }

@@ -111,6 +111,8 @@ pub fn approved(person: TestClient, need_by: Str, lines: [(Int, Int)]) -> Int {
 
 pub fn order_now(supplier_id: Int) -> Reply { admin().post("/suppliers/{supplier_id}/orders", "") }
 
+pub fn order_count() -> Int { admin().get("/orders").int_at("items.size") }
+
 // Returns the unordered, on-order and dropped units of a request's first line.
 pub fn progress(request_id: Int) -> List<Int> {
   reply = admin().get("/requests/{request_id}")
@@ -148,6 +150,9 @@ pub fn open_with_five_in_stock() -> Office {
   expect deliver(office.bea, 1, "A", [(office.pens, 12)]).int_at("id") == 1
   office
 }
+
+pub data Listed<T> { items: List<T>, next: Text? }
+pub Listed<T: json.Json> is json.Json
 
 // Describes each item on the first page of a list, by the values of some of its fields.
 pub fn listed(person: TestClient, path: Str, fields: [Str]) -> List<Text> {

@@ -1,9 +1,4 @@
-import time { Date }
-import ./amounts { Quantity }
-
-fn demand(request_id: Int, day: Int, units: Quantity) -> Demand {
-  Demand { request_id, need_by: Date.of(2027, 3, day) else panic("March has that day"), units }
-}
+import ./samples { demand }
 
 test "the first cases hold what's needed first, and a tie goes to the older request" {
   shares = pack([demand(3, 20, 4), demand(2, 20, 7), demand(4, 10, 3)])

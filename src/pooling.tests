@@ -1,4 +1,4 @@
-fn march(day: Int) -> Date { Date.of(2027, 3, day) else panic("March has that day") }
+import ./samples { demand, march }
 
 // Each want is a day in March and a number of units.
 fn pool_of(
@@ -8,9 +8,7 @@ fn pool_of(
   wants: [(Int, Quantity)],
 ) -> Pool {
   var demands = List<Demand>()
-  for request_id, (day, units) in wants {
-    demands.push(Demand { request_id, need_by: march(day), units })
-  }
+  for request_id, (day, units) in wants { demands.push(demand(request_id, day, units)) }
 
   Pool { item_id, case_size, case_price, is_available: true, demands }
 }

@@ -1,15 +1,12 @@
 import keys { KeyChecks }
 import server/scenarios { TestClient, day, move_clock }
 import ./helpers {
-  Office, admin, approved, ask, deliver, open_office, open_with_five_in_stock, order_now, test_keys,
-  with_server, write_off,
+  Listed, Office, admin, approved, ask, deliver, open_office, open_with_five_in_stock, order_now,
+  test_keys, with_server, write_off,
 }
 
 with scenarios
 with Keys, KeyChecks = test_keys()
-
-data Listed<T> { items: List<T> }
-Listed<T: Json> is Json
 
 fn hand_outs(person: TestClient, query: Str) -> List<Text> {
   json.decode<Listed<HandOut>>(person.get("/hand-outs{query}").body).items

@@ -3,14 +3,12 @@ import tasks
 import server/scenarios { becomes_true, consistently, day, kill, move_clock, start, wait }
 import server/test_db
 import ./helpers {
-  Office, act, add_item, add_supplier, admin, approved, ask, open_office, progress, test_keys,
-  with_server,
+  Office, act, add_item, add_supplier, admin, approved, ask, open_office, order_count, progress,
+  test_keys, with_server,
 }
 
 with scenarios
 with Keys, KeyChecks = test_keys()
-
-fn order_count() -> Int { admin().get("/orders").int_at("items.size") }
 
 test "demand is held until its last safe day begins, and other items go on waiting" {
   with_server(() => {

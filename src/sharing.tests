@@ -1,9 +1,4 @@
-import time { Date }
-import ./amounts { Quantity }
-
-fn demand(request_id: Int, day: Int, units: Quantity) -> Demand {
-  Demand { request_id, need_by: Date.of(2027, 3, day) else panic("March has that day"), units }
-}
+import ./samples { demand }
 
 fn shared_out(awaited: [Demand], units: Size) -> (List<(Int, Int)>, Int) {
   shared = split(awaited, Batch { units, earlier_units: 0, case_size: 12, case_price: 30 })

@@ -3,10 +3,8 @@ import json { Json }
 import time { Date }
 import server/scenarios { TestClient }
 import ./amounts { Money }
+import ./helpers { Listed }
 import ./model { Model, Order, Request, Unit, WriteOff, cost, days_after }
-
-data Listed<T> { items: List<T>, next: Text? }
-Listed<T: Json> is Json
 
 // Reads every page of a list, whose path ends with its query.
 fn read_all<T: Json + Owned>(client: TestClient, path: Str) -> List<T> {
