@@ -10,29 +10,29 @@ import pathlib
 import sys
 
 sys.path.append(str(pathlib.Path(__file__).parent.parent / "test"))
-from service import ADMIN, add_person, call, day, meanwhile, serving, sql, timed, wait_for_orders
+from service import (
+    ADMIN, add_department, add_item, add_person, add_supplier, approve, ask, call, close_order, day, deliver,
+    meanwhile, order_now, reschedule, serving, sql, timed, units_of, wait_for_orders,
+)
 
 ITEMS, REQUESTS, LINES, UNITS = 200, 4000, 5, 3
-numbers = itertools.count(1)
 
 
-def add_supplier(minimum=0):
-    terms = {"name": f"Supplier {next(numbers)}", "lead_days": 5, "minimum_order": minimum}
-    supplier = call(ADMIN, "POST", "/suppliers", terms)["id"]
-    items = [{"name": f"Item {n}", "case_size": 12, "case_price": 30} for n in range(ITEMS)]
-    return supplier, [call(ADMIN, "POST", f"/suppliers/{supplier}/items", item)["id"] for item in items][0]
+def supplier_with_items(minimum=0):
+    """Returns a new supplier, and the first of its items."""
+    supplier = add_supplier(ADMIN, minimum)
+    return supplier, [add_item(ADMIN, supplier) for _ in range(ITEMS)][0]
 
 
 def ask_for_one(item, days):
-    request = call(bob, "POST", "/requests", {"need_by": day(days), "lines": [{"item_id": item, "quantity": 1}]})
-    return call(meg, "POST", f"/requests/{request['id']}/approve")
+    return approve(meg, ask(bob, [item], days))
 
 
 class Acme:
     """A new supplier. Ann wants 300 of each item in 6 days, and Bob one of the first in 40."""
 
     def __init__(self, minimum=0):
-        self.id, self.first_item = add_supplier(minimum)
+        self.id, self.first_item = supplier_with_items(minimum)
         self.anns = f"note = '{self.id}'"
         sql(f"""
             with asked as (
@@ -46,8 +46,8 @@ class Acme:
         self.bobs = ask_for_one(self.first_item, 40)["id"]
 
     def while_bob_is_busy(self):
-        dates = itertools.cycle([day(41), day(42)])
-        return meanwhile([lambda: call(bob, "PATCH", f"/requests/{self.bobs}", {"need_by": next(dates)})], pause=1)
+        days = itertools.cycle([41, 42])
+        return meanwhile([lambda: reschedule(bob, self.bobs, next(days))], pause=1)
 
     def begin_next_day(self):
         sql(f"update request set need_by = need_by - 1 where {self.anns}")
@@ -68,10 +68,6 @@ def while_approving(item):
     return meanwhile([lambda: ask_for_one(item, 40)], pause=1)
 
 
-def post(path, body=None):
-    return timed(f"POST {path}", lambda: call(buyer, "POST", path, body))
-
-
 def order_on_the_day():
     acme = Acme()
     with acme.while_bob_is_busy():
@@ -80,21 +76,20 @@ def order_on_the_day():
 
     for is_for_acme in [True, False]:
         acme = Acme()
-        with while_approving(acme.first_item if is_for_acme else add_supplier()[1]):
+        with while_approving(acme.first_item if is_for_acme else supplier_with_items()[1]):
             acme.begin_next_day()
 
 
 def order_close_and_deliver():
     acme = Acme()
     with acme.while_bob_is_busy():
-        order = post(f"/suppliers/{acme.id}/orders")
+        order = timed("order", lambda: order_now(buyer, acme.id))
     assert order["total"] == 150_030
 
     with while_approving(acme.first_item):
-        post(f"/orders/{order['id']}/close", {"reorder": True})
-        order = post(f"/suppliers/{acme.id}/orders")
-        lines = [{"item_id": line["item_id"], "units": line["cases"] * 12} for line in order["lines"]]
-        post(f"/orders/{order['id']}/deliveries", {"reference": "A", "lines": lines})
+        timed("close", lambda: close_order(buyer, order["id"], reorder=True))
+        order = timed("order", lambda: order_now(buyer, acme.id))
+        timed("deliver", lambda: deliver(buyer, order["id"], "A", units_of(order)))
     assert acme.count_anns("received") == REQUESTS * LINES * UNITS
 
 
@@ -106,7 +101,7 @@ def approve_urgently():
 
 
 with serving():
-    art = call(ADMIN, "POST", "/departments", {"name": "Art"})["id"]
+    art = add_department("Art")
     add_person("Ann", "staff", art)
     bob, meg = add_person("Bob", "staff", art), add_person("Meg", "manager", art)
     buyer = add_person("Bea", "buyer", None)

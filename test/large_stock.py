@@ -5,24 +5,19 @@ They're filled by a delivery, by closing an order, and by approvals that race ea
 write-offs. Every unit and every cent that entered stock has to be accounted for at the end. Set
 REQUESTS to try a larger pool.
 """
-import datetime
 import os
 
-from service import ADMIN, TODAY, add_person, at_once, call, serving, timed
+from service import (
+    ADMIN, add_department, add_item, add_person, add_supplier, approve, ask, at_once, call, close_order,
+    deliver, order_now, serving, timed, timed_get, write_off,
+)
 
 ITEMS, REQUESTS, LINES, CASE_SIZE = 1000, int(os.environ.get("REQUESTS", 100)), 100, 100_000
-
-
-def get(path):
-    return timed(f"GET {path}", lambda: call(ADMIN, "GET", path))
-
-
-def post(path, body=None):
-    return timed(f"POST {path}", lambda: call(ADMIN, "POST", path, body))
+LONGEST_REASON = "é" * 100
 
 
 def read_all(path):
-    page = get(path)
+    page = timed_get(path)
     items = page["items"]
     while page.get("next"):
         page = call(ADMIN, "GET", f"{path}&after={page['next']}")
@@ -31,55 +26,39 @@ def read_all(path):
 
 
 def run():
-    department = call(ADMIN, "POST", "/departments", {"name": "Art"})["id"]
-    staff, manager = add_person("ann", "staff", department), add_person("meg", "manager", department)
-    supplier = call(ADMIN, "POST", "/suppliers", {"name": "Acme", "lead_days": 5, "minimum_order": 0})["id"]
-
-    def add_item(n):
-        item = {"name": f"Item {n}", "case_size": CASE_SIZE, "case_price": 999_999.99}
-        return call(ADMIN, "POST", f"/suppliers/{supplier}/items", item)["id"]
+    art = add_department("Art")
+    staff, manager = add_person("ann", "staff", art), add_person("meg", "manager", art)
+    supplier = add_supplier(ADMIN)
 
     def submit(n, quantity=7):
-        return call(staff, "POST", "/requests", {
-            "need_by": str(TODAY + datetime.timedelta(30 + n % 50)),
-            "lines": [{"item_id": items[(n * LINES + i) % ITEMS], "quantity": quantity} for i in range(LINES)],
-        })["id"]
-
-    def approve(request):
-        return call(manager, "POST", f"/requests/{request}/approve")
+        return ask(staff, [items[(n * LINES + i) % ITEMS] for i in range(LINES)], 30 + n % 50, quantity)
 
     def pool(count):
-        at_once("approve", approve, at_once("submit", submit, range(count)))
-
-    def deliver(order, reference, wanted, units):
-        lines = [{"item_id": item, "units": units} for item in wanted]
-        return call(ADMIN, "POST", f"/orders/{order['id']}/deliveries", {"reference": reference, "lines": lines})
-
-    def write_off(item, units):
-        return call(ADMIN, "POST", "/write-offs", {"item_id": item, "units": units, "reason": "é" * 100})
+        at_once("approve", lambda request: approve(manager, request), at_once("submit", submit, range(count)))
 
     # The first order has a case of every item. A second is closed once the first has come.
-    items = sorted(at_once("add items", add_item, range(ITEMS)))
+    items = sorted(at_once("add items", lambda _: add_item(ADMIN, supplier, CASE_SIZE, 999_999.99), range(ITEMS)))
     pool(ITEMS // LINES)
-    first = post(f"/suppliers/{supplier}/orders")
+    first = timed("order", lambda: order_now(ADMIN, supplier))
     pool(REQUESTS)
-    second = post(f"/suppliers/{supplier}/orders")
+    second = timed("order", lambda: order_now(ADMIN, supplier))
     pool(REQUESTS)
-    timed("deliver to a pool", lambda: deliver(first, "A", items, CASE_SIZE // 2))
-    assert get("/waiting")["items"][0]["order_id"] == second["id"]
-    post(f"/orders/{second['id']}/close", {"reorder": True})
-    assert not get("/waiting")["items"]
+    timed("deliver to a pool", lambda: deliver(ADMIN, first["id"], "A", dict.fromkeys(items, CASE_SIZE // 2)))
+    assert timed_get("/waiting")["items"][0]["order_id"] == second["id"]
+    timed("close", lambda: close_order(ADMIN, second["id"], reorder=True))
+    assert not timed_get("/waiting")["items"]
 
     # One item's stock comes from many deliveries, and a write-off takes from them all.
-    at_once("deliver singly", lambda n: deliver(first, f"B{n}", items[:1], 1), range(200))
-    timed("write off", lambda: write_off(items[0], get("/stock")["items"][0]["units"] - 1))
+    at_once("deliver singly", lambda n: deliver(ADMIN, first["id"], f"B{n}", {items[0]: 1}), range(200))
+    in_stock = timed_get("/stock")["items"][0]["units"]
+    timed("write off", lambda: write_off(ADMIN, items[0], in_stock - 1, LONGEST_REASON))
 
     # All of these want the same items, and there's enough for only some of them.
     rivals = at_once("submit rivals", lambda _: submit(1, quantity=3000), range(24))
 
     def compete(request):
-        write_off(items[-1], 1)
-        return approve(request)
+        write_off(ADMIN, items[-1], 1, LONGEST_REASON)
+        return approve(manager, request)
 
     replies = at_once("approve rivals", compete, rivals)
     stock = read_all("/stock?limit=100")
@@ -90,7 +69,7 @@ def run():
     entered = ITEMS * (CASE_SIZE // 2 - 7) + 200
     assert sum(each["units"] for each in stock + handed_out + written_off) == entered
 
-    charges = get("/charges")
+    charges = timed_get("/charges")
     assert charges["from_stock"] == sum(each["charge"] for each in handed_out)
     assert charges["written_off"] == sum(each["value"] for each in written_off)
     assert charges["surplus"] == sum(each["value"] for each in stock) + charges["from_stock"] + charges["written_off"]

@@ -6,10 +6,11 @@ Postgres plans a statement by statistics that it gathered earlier, if it has any
 of the order that's being worked on. This counts the rows that it reads, which unlike a time doesn't
 depend on the machine.
 """
-import datetime
 import time
 
-from service import ADMIN, TODAY, add_person, call, serving, sql
+from service import (
+    ADMIN, add_department, add_person, call, close_order, deliver, order_now, reschedule, serving, sql,
+)
 
 TABLES = """item request request_line purchase_order order_line share delivery delivery_line hand_out
     lot withdrawal""".split()
@@ -44,7 +45,7 @@ def fill_pool(requests, items, lines):
 
 
 def place_order(supplier):
-    return call(ADMIN, "POST", f"/suppliers/{supplier}/orders")
+    return order_now(ADMIN, supplier)
 
 
 def follow_order(supplier):
@@ -52,8 +53,8 @@ def follow_order(supplier):
     path = f"/orders/{order['id']}"
     call(ADMIN, "GET", f"{path}/items/{order['lines'][0]['item_id']}/cases")
 
-    lines = [{"item_id": line["item_id"], "units": line["assigned"] * 2 // 3} for line in order["lines"]]
-    delivery = call(ADMIN, "POST", f"{path}/deliveries", {"reference": "A", "lines": lines})
+    units = {line["item_id"]: line["assigned"] * 2 // 3 for line in order["lines"]}
+    delivery = deliver(ADMIN, order["id"], "A", units)
     for person in [ADMIN, staff]:
         call(person, "GET", f"/hand-outs?delivery_id={delivery['id']}")
         call(person, "GET", "/waiting")
@@ -61,11 +62,11 @@ def follow_order(supplier):
     # A new date has the cases worked out again.
     waiting = sql(f"select request_id, item_id from share where order_id = {order['id']} and awaited > 0 limit 1")
     request, item = waiting.strip().split("|")
-    call(staff, "PATCH", f"/requests/{request}", {"need_by": str(TODAY + datetime.timedelta(1))})
+    reschedule(staff, request, 1)
     call(ADMIN, "GET", f"{path}/items/{item}/cases")
 
     call(ADMIN, "GET", "/charges")
-    call(ADMIN, "POST", f"{path}/close", {"reorder": False})
+    close_order(ADMIN, order["id"], reorder=False)
 
 
 def deliver_surplus(supplier):
@@ -79,8 +80,7 @@ def deliver_surplus(supplier):
         returning order_id, item_id
         """)
     ordered = [row.split("|") for row in rows.split()]
-    lines = [{"item_id": int(item), "units": 12_000} for _, item in ordered]
-    return call(ADMIN, "POST", f"/orders/{ordered[0][0]}/deliveries", {"reference": "A", "lines": lines})
+    return deliver(ADMIN, ordered[0][0], "A", {int(item): 12_000 for _, item in ordered})
 
 
 def fill_by_delivery(supplier):
@@ -93,7 +93,7 @@ def fill_by_delivery(supplier):
 def fill_by_closing(supplier):
     order = place_order(supplier)
     deliver_surplus(supplier)
-    call(ADMIN, "POST", f"/orders/{order['id']}/close", {"reorder": True})
+    close_order(ADMIN, order["id"], reorder=True)
     assert len(call(ADMIN, "GET", f"/stock?supplier_id={supplier}")["items"]) > 0
 
 
@@ -131,7 +131,7 @@ def check(work, requests, items, lines, has_statistics):
 
 
 with serving():
-    staff = add_person("ann", "staff", call(ADMIN, "POST", "/departments", {"name": "Art"})["id"])
+    staff = add_person("ann", "staff", add_department("Art"))
 
 # The statistics change only when this script says so.
 sql("".join(f"alter table {table} set (autovacuum_enabled = false);" for table in TABLES))

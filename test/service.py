@@ -1,6 +1,7 @@
 """Starts and calls two copies of the built server, for the scripts beside this file."""
 import contextlib
 import datetime
+import itertools
 import json
 import os
 import secrets
@@ -16,6 +17,7 @@ PORTS = [int(os.environ["PORT"]), int(os.environ["PORT"]) + 1]
 ADMIN = secrets.token_hex(16)
 TODAY = datetime.datetime.now(datetime.timezone.utc).date()
 CALLERS = 8
+numbers = itertools.count(1)
 
 
 def call(token, method, path, body=None):
@@ -46,6 +48,10 @@ def timed(label, work):
     result = work()
     print(f"{label}: {time.monotonic() - began:.2f} s", flush=True)
     return result
+
+
+def timed_get(path):
+    return timed(f"GET {path}", lambda: call(ADMIN, "GET", path))
 
 
 def at_once(label, work, inputs):
@@ -92,12 +98,6 @@ def wait_until_up(port):
     raise SystemExit("the server didn't start")
 
 
-def add_person(name, role, department_id):
-    details = {"name": name, "role": role, "department_id": department_id}
-    account = call(ADMIN, "POST", "/accounts", details)
-    return call(ADMIN, "POST", f"/accounts/{account['id']}/token")["token"]
-
-
 @contextlib.contextmanager
 def serving():
     servers = [
@@ -112,3 +112,65 @@ def serving():
         for server in servers:
             server.terminate()
             server.wait()
+
+
+# ## The steps of a purchase. `person`, `manager` and `buyer` are tokens.
+
+def add_department(name):
+    return call(ADMIN, "POST", "/departments", {"name": name})["id"]
+
+
+def add_person(name, role, department_id):
+    details = {"name": name, "role": role, "department_id": department_id}
+    account = call(ADMIN, "POST", "/accounts", details)
+    return call(ADMIN, "POST", f"/accounts/{account['id']}/token")["token"]
+
+
+def add_supplier(buyer, minimum=0):
+    terms = {"name": f"Supplier {next(numbers)}", "lead_days": 5, "minimum_order": minimum}
+    return call(buyer, "POST", "/suppliers", terms)["id"]
+
+
+def add_item(buyer, supplier, case_size=12, case_price=30):
+    item = {"name": f"Item {next(numbers)}", "case_size": case_size, "case_price": case_price}
+    return call(buyer, "POST", f"/suppliers/{supplier}/items", item)["id"]
+
+
+def ask(person, items, days, quantity=1, note=""):
+    """Asks for `quantity` of each item, needed in so many days, and returns the request's id."""
+    lines = [{"item_id": item, "quantity": quantity} for item in items]
+    return call(person, "POST", "/requests", {"need_by": day(days), "note": note, "lines": lines})["id"]
+
+
+def approve(manager, request):
+    return call(manager, "POST", f"/requests/{request}/approve")
+
+
+def cancel(person, request):
+    return call(person, "POST", f"/requests/{request}/cancel")
+
+
+def reschedule(person, request, days):
+    return call(person, "PATCH", f"/requests/{request}", {"need_by": day(days)})
+
+
+def order_now(buyer, supplier):
+    return call(buyer, "POST", f"/suppliers/{supplier}/orders")
+
+
+def units_of(order):
+    """Returns all that an order is for, as `deliver` takes it."""
+    return {line["item_id"]: line["cases"] * line["case_size"] for line in order["lines"]}
+
+
+def deliver(buyer, order_id, reference, units_by_item):
+    lines = [{"item_id": item, "units": units} for item, units in units_by_item.items()]
+    return call(buyer, "POST", f"/orders/{order_id}/deliveries", {"reference": reference, "lines": lines})
+
+
+def close_order(buyer, order_id, reorder):
+    return call(buyer, "POST", f"/orders/{order_id}/close", {"reorder": reorder})
+
+
+def write_off(buyer, item, units, reason="Lost"):
+    return call(buyer, "POST", "/write-offs", {"item_id": item, "units": units, "reason": reason})

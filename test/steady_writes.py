@@ -6,65 +6,42 @@ kind of write without a pause. It has to be done once, their writes have to succ
 mustn't wait for it. A trigger makes it slow, so that this doesn't depend on the machine.
 slow/busy_day.py has pools that really are large.
 """
-import itertools
 import time
 
-from service import ADMIN, add_person, call, day, meanwhile, serving, sql, timed, wait_for_orders
+from service import (
+    ADMIN, add_department, add_item, add_person, add_supplier, approve, ask, call, cancel, close_order, day,
+    deliver, meanwhile, numbers, order_now, reschedule, serving, sql, timed, units_of, wait_for_orders,
+    write_off,
+)
 
 SLOW_SECONDS = 4
 WRITERS_OF_EACH_KIND = 6
-numbers = itertools.count(1)
 
 
-def add_supplier():
-    terms = {"name": f"Supplier {next(numbers)}", "lead_days": 5, "minimum_order": 0}
-    supplier = call(buyer, "POST", "/suppliers", terms)["id"]
-    return supplier, add_item(supplier)
+def supplier_with_item():
+    supplier = add_supplier(buyer)
+    return supplier, add_item(buyer, supplier)
 
 
-def add_item(supplier):
-    item = {"name": f"Item {next(numbers)}", "case_size": 12, "case_price": 30}
-    return call(buyer, "POST", f"/suppliers/{supplier}/items", item)["id"]
-
-
-def ask(items, days):
-    lines = [{"item_id": item, "quantity": 1} for item in items]
-    return call(bob, "POST", "/requests", {"need_by": day(days), "lines": lines})["id"]
-
-
-def approve(request):
-    call(meg, "POST", f"/requests/{request}/approve")
-    return request
-
-
-def order_now(supplier):
-    return call(buyer, "POST", f"/suppliers/{supplier}/orders")
-
-
-def deliver(order):
-    lines = [{"item_id": line["item_id"], "units": line["cases"] * line["case_size"]} for line in order["lines"]]
-    call(buyer, "POST", f"/orders/{order['id']}/deliveries", {"reference": "A", "lines": lines})
-
-
-def close(order):
-    call(buyer, "POST", f"/orders/{order['id']}/close", {"reorder": True})
+def approved(items, days):
+    return approve(meg, ask(bob, items, days))["id"]
 
 
 # ## The others' work
 
 def other_writes(supplier, item):
-    other_supplier, other_item = add_supplier()
-    undecided = ask([item, other_item], 40)
+    other_supplier, other_item = supplier_with_item()
+    undecided = ask(bob, [item, other_item], 40)
 
     def change_date():
-        call(bob, "PATCH", f"/requests/{undecided}", {"need_by": day(40 + next(numbers) % 2)})
+        reschedule(bob, undecided, 40 + next(numbers) % 2)
 
     def approve_and_cancel():
-        call(bob, "POST", f"/requests/{approve(ask([other_item, add_item(supplier)], 40))}/cancel")
+        cancel(bob, approved([other_item, add_item(buyer, supplier)], 40))
 
     def approve_and_reject():
-        approve(ask([item], 40))
-        call(meg, "POST", f"/requests/{ask([item], 40)}/reject")
+        approved([item], 40)
+        call(meg, "POST", f"/requests/{ask(bob, [item], 40)}/reject")
 
     # A change to the slow supplier's terms would place its daily order before the review did.
     def change_catalog():
@@ -72,14 +49,15 @@ def other_writes(supplier, item):
         call(buyer, "PATCH", f"/suppliers/{other_supplier}", {"minimum_order": next(numbers) % 2})
 
     def buy_elsewhere():
-        elsewhere, spare = add_supplier()
-        approve(ask([spare], 40))
-        close(order_now(elsewhere))
-        deliver(order_now(elsewhere))
-        call(buyer, "POST", "/write-offs", {"item_id": spare, "units": 1, "reason": "Lost"})
+        elsewhere, spare = supplier_with_item()
+        approved([spare], 40)
+        close_order(buyer, order_now(buyer, elsewhere)["id"], reorder=True)
+        order = order_now(buyer, elsewhere)
+        deliver(buyer, order["id"], "A", units_of(order))
+        write_off(buyer, spare, 1)
 
     def change_accounts():
-        department = call(ADMIN, "POST", "/departments", {"name": f"Department {next(numbers)}"})["id"]
+        department = add_department(f"Department {next(numbers)}")
         person = call(add_person("al", "staff", department), "GET", "/me")["id"]
         call(ADMIN, "PATCH", f"/accounts/{person}", {"role": "manager"})
 
@@ -105,43 +83,43 @@ def read():
 # ## The calls that can be large. Each of these prepares one, and returns it.
 
 def daily_order(supplier, item):
-    sql(f"update request set need_by = '{day(5)}' where id = {approve(ask([item], 30))}")
+    sql(f"update request set need_by = '{day(5)}' where id = {approved([item], 30)}")
     return lambda: wait_for_orders(supplier)
 
 
 def early_order(supplier, item):
-    approve(ask([item], 30))
-    return lambda: order_now(supplier)
+    approved([item], 30)
+    return lambda: order_now(buyer, supplier)
 
 
 def urgent_approval(_, item):
-    request = ask([item], 2)
-    return lambda: approve(request)
+    request = ask(bob, [item], 2)
+    return lambda: approve(meg, request)
 
 
 def urgent_date(_, item):
-    request = approve(ask([item], 30))
-    return lambda: call(bob, "PATCH", f"/requests/{request}", {"need_by": day(2)})
+    request = approved([item], 30)
+    return lambda: reschedule(bob, request, 2)
 
 
 def longer_lead_time(supplier, item):
-    approve(ask([item], 10))
+    approved([item], 10)
     return lambda: call(buyer, "PATCH", f"/suppliers/{supplier}", {"lead_days": 10})
 
 
 def closing(supplier, item):
     order = early_order(supplier, item)()
-    return lambda: close(order)
+    return lambda: close_order(buyer, order["id"], reorder=True)
 
 
 def delivery(supplier, item):
     order = early_order(supplier, item)()
-    return lambda: deliver(order)
+    return lambda: deliver(buyer, order["id"], "A", units_of(order))
 
 
 def check(prepare):
     global reads_meanwhile
-    supplier, item = add_supplier()
+    supplier, item = supplier_with_item()
     large_call = prepare(supplier, item)
     tries = f"tries_{supplier}"  # A sequence isn't rolled back.
     sql(f"""
@@ -167,7 +145,7 @@ with serving():
           return null;
         end $$
         """)
-    art = call(ADMIN, "POST", "/departments", {"name": "Art"})["id"]
+    art = add_department("Art")
     bob, meg = add_person("bob", "staff", art), add_person("meg", "manager", art)
     buyer = add_person("bea", "buyer", None)
 
