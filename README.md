@@ -1,51 +1,121 @@
 # Pooled purchase requests
 
-An HTTP service on Postgres that combines departments' small requests into supplier orders by the
-case, and traces deliveries back to the people who asked.
+Departments keep asking for a few of the same things, while suppliers sell whole cases and set minimum
+orders. This HTTP service combines those small requests into orders by the case, and traces each
+delivery back to the people who asked. It keeps its data in Postgres.
 
-Staff submit requests, and their managers approve them. Approved lines wait in their supplier's pool
+Staff submit requests, and their managers approve them. Approved lines wait in their supplier's *pool*
 for more demand. On an item's first *last safe day* (a need-by date, less the supplier's lead time)
-the service orders that item for everyone who wants it. Each delivery is then shared out by need-by
-date, and charged to the departments that got it. What's left over is kept as stock, which fills
-approved requests before anything more is bought. NOTES.md has the finer rules.
+the service orders that item for everyone who wants it. A buyer passes the order on to the supplier,
+and records what comes. Each delivery is shared out by need-by date, and charged to the departments
+that got it. What nobody asked for is *surplus*. It's kept as stock, which fills approved requests
+before anything more is bought. NOTES.md has the finer rules.
 
-## Running it
+## Trying it
 
-It needs Postgres 14 or later. With no `DATABASE_URL`, this starts a development database:
+You need Stet, Postgres 14 or later, and curl 7.82 or later. With no `DATABASE_URL`, this starts the
+service on a development database, and waits until it's ready:
 
     stet build
     export ADMIN_TOKEN=$(openssl rand -hex 16)
     kit/bin/with-database tmp/main &
+    until curl -sf 127.0.0.1:8080/healthz; do sleep 1; done
 
-For real use, build it with `stet release`, and run that with `DATABASE_URL` and `ADMIN_TOKEN`. It
-listens on `HOST` and `PORT` (127.0.0.1:8080), and `HOSTS` lists the names that it answers to. Any
-number of copies can share a database.
+In this example, two departments share one case of pens, and only half of it comes. Run it in the same
+shell. It needs an empty database, since it counts on things being numbered from 1.
 
-Before you start this in place of a build whose writes don't lock their supplier, stop every copy of that
-one. The two wouldn't notice each other's changes, and could leave a request unordered. It won't
-start again once this build has run.
+First the admin adds the departments, their people, and a supplier whose pens cost 30.00 for a case of
+12. The admin has account 1, and also acts as the buyer here.
 
-Once it's ready, this takes a request from start to end:
+```sh
+get() { curl -s "127.0.0.1:8080$2" -H "Authorization: Bearer $1"; echo; }
+post() { curl -s "127.0.0.1:8080$2" -H "Authorization: Bearer $1" --json "$3"; echo; }
+token() { post $ADMIN_TOKEN /accounts/$1/token | cut -d'"' -f4; }
 
-    get() { curl -s "127.0.0.1:8080$2" -H "Authorization: Bearer $1"; echo; }
-    post() { curl -s "127.0.0.1:8080$2" -H "Authorization: Bearer $1" --json "$3"; echo; }
+post $ADMIN_TOKEN /departments '{"name": "Art"}'
+post $ADMIN_TOKEN /departments '{"name": "Biology"}'
+post $ADMIN_TOKEN /accounts '{"name": "Ann", "role": "staff", "department_id": 1}'
+post $ADMIN_TOKEN /accounts '{"name": "Meg", "role": "manager", "department_id": 1}'
+post $ADMIN_TOKEN /accounts '{"name": "Bob", "role": "staff", "department_id": 2}'
+post $ADMIN_TOKEN /accounts '{"name": "Max", "role": "manager", "department_id": 2}'
+ANN=$(token 2) MEG=$(token 3) BOB=$(token 4) MAX=$(token 5)
+post $ADMIN_TOKEN /suppliers '{"name": "Acme", "lead_days": 5, "minimum_order": 25}'
+post $ADMIN_TOKEN /suppliers/1/items '{"name": "Pens", "case_size": 12, "case_price": 30}'
+```
 
-    post $ADMIN_TOKEN /departments '{"name": "Art"}'
-    post $ADMIN_TOKEN /accounts '{"name": "Ann", "role": "staff", "department_id": 1}'
-    post $ADMIN_TOKEN /accounts '{"name": "Meg", "role": "manager", "department_id": 1}'
-    ANN=$(post $ADMIN_TOKEN /accounts/2/token | cut -d'"' -f4)
-    MEG=$(post $ADMIN_TOKEN /accounts/3/token | cut -d'"' -f4)
-    post $ADMIN_TOKEN /suppliers '{"name": "Acme", "lead_days": 5, "minimum_order": 25}'
-    post $ADMIN_TOKEN /suppliers/1/items '{"name": "Pens", "case_size": 12, "case_price": 30}'
+Ann asks for 7 pens. Bob then asks for 4, and needs his sooner. Their managers approve. The service
+would order the pens by itself on 2099-06-15, which is Bob's last safe day, but the buyer orders now.
 
-    post $ANN /requests '{"need_by": "2099-06-30", "lines": [{"item_id": 1, "quantity": 7}]}'
-    post $MEG /requests/1/approve
-    post $ADMIN_TOKEN /suppliers/1/orders    # Order now, and don't wait for 2099-06-25.
-    get $ADMIN_TOKEN /orders/1/items/1/cases
-    post $ADMIN_TOKEN /orders/1/deliveries '{"reference": "DN-1", "lines": [{"item_id": 1, "units": 5}]}'
-    get $ADMIN_TOKEN '/hand-outs?delivery_id=1'
-    get $MEG /charges
-    get $ANN /waiting
+```sh
+post $ANN /requests '{"need_by": "2099-06-30", "lines": [{"item_id": 1, "quantity": 7}]}'
+post $BOB /requests '{"need_by": "2099-06-20", "lines": [{"item_id": 1, "quantity": 4}]}'
+post $MEG /requests/1/approve
+post $MAX /requests/2/approve
+post $ADMIN_TOKEN /suppliers/1/orders
+```
+
+Each call prints what it made or changed. The last one prints the order, which is for one case. The
+answers here have line breaks added, and are from 2027-01-07, so yours will have other dates.
+
+```json
+{"id": 1, "supplier_id": 1, "supplier": "Acme", "status": "open", "placed_by": 1,
+ "placed_on": "2027-01-07", "expected_on": "2027-01-12", "total": 30.00,
+ "lines": [{"item_id": 1, "item": "Pens", "cases": 1, "case_size": 12, "case_price": 30.00,
+            "assigned": 11, "surplus": 1, "received": 0}]}
+```
+
+That case has Bob's 4 pens, Ann's 7 and one that's surplus.
+
+```sh
+get $ADMIN_TOKEN /orders/1/items/1/cases
+```
+```json
+{"items": [{"number": 1, "contents": [
+  {"request_id": 2, "requester": "Bob", "department": "Biology", "units": 4},
+  {"request_id": 1, "requester": "Ann", "department": "Art", "units": 7}], "surplus": 1}]}
+```
+
+Only 6 pens come. Bob needs his first, so he's handed all 4, and Ann is handed the other 2.
+
+```sh
+post $ADMIN_TOKEN /orders/1/deliveries '{"reference": "DN-1", "lines": [{"item_id": 1, "units": 6}]}'
+get $ADMIN_TOKEN '/hand-outs?delivery_id=1'
+```
+```json
+{"items": [
+  {"id": 1, "delivery_id": 1, "order_id": 1, "received_on": "2027-01-07", "request_id": 2,
+   "requester": "Bob", "department_id": 2, "department": "Biology", "need_by": "2099-06-20",
+   "item_id": 1, "item": "Pens", "units": 4, "charge": 10.00, "from_stock": false},
+  {"id": 2, "delivery_id": 1, "order_id": 1, "received_on": "2027-01-07", "request_id": 1,
+   "requester": "Ann", "department_id": 1, "department": "Art", "need_by": "2099-06-30",
+   "item_id": 1, "item": "Pens", "units": 2, "charge": 5.00, "from_stock": false}]}
+```
+
+Each department is charged 2.50 for every pen that it was handed. Meg or Max would see only their own
+department's total.
+
+```sh
+get $ADMIN_TOKEN /charges
+```
+```json
+{"departments": [{"department_id": 1, "department": "Art", "total": 5.00},
+                 {"department_id": 2, "department": "Biology", "total": 10.00}],
+ "surplus": 0.00, "from_stock": 0.00, "written_off": 0.00}
+```
+
+Ann is still waiting for 5 pens, which are on order 1.
+
+```sh
+get $ADMIN_TOKEN /waiting
+```
+```json
+{"items": [{"request_id": 1, "requester": "Ann", "department_id": 1, "need_by": "2099-06-30",
+            "item_id": 1, "item": "Pens", "units": 5, "order_id": 1, "expected_on": "2027-01-12",
+            "is_late": false}]}
+```
+
+To stop the service, run `kill %1`. The development database keeps what you entered. To begin again
+with an empty one, first run `export DATA=$(mktemp -d)`.
 
 ## Routes
 
@@ -108,10 +178,20 @@ first page.
 - Surplus that was delivered before the service kept stock isn't stock either, since it may be long
   gone. It still counts as `surplus` in `/charges`.
 
+## Running it for real
+
+Build it with `stet release`, and run that with `DATABASE_URL` and `ADMIN_TOKEN`. It listens on `HOST`
+and `PORT` (127.0.0.1:8080), and `HOSTS` lists the names that it answers to. Any number of copies can
+share a database.
+
+Before you start this in place of an older build whose writes don't lock their supplier, stop every
+copy of that one. The two wouldn't notice each other's changes, and could leave a request unordered.
+It won't start again once this build has run.
+
 ## While a large order is placed
 
-Writes that concern one supplier wait for its lock, in the order that they came, on any number of copies. So
-an order, a closing or a delivery is never undone by other people's work. Until it's saved:
+Writes that concern one supplier wait for its lock, in the order that they came, on any number of
+copies. So an order, a closing or a delivery is never undone by other people's work. Until it's saved:
 
 - Reads are answered at once, and show things as they were before it. Only if many large orders are
   placed together can a read have to wait for a connection.
@@ -125,7 +205,23 @@ an order, a closing or a delivery is never undone by other people's work. Until 
 
 ## What's checked
 
-**Proved,** of the functions that decide, for every call that returns:
+**The calculations are proved,** which means that they hold for any requests, dates and prices, and not
+just for some examples. A planned order is for whole cases, meets the minimum, and has everything that
+can't wait another day. Each of its units is somebody's or is surplus. A short delivery goes to the
+earliest need-by date first. Each charge for a delivery is within a cent of its exact price, and those
+charges add up to the price of what came.
+
+**The database checks the books** whenever something is saved. It refuses a change if its units or
+charges don't add up, if it orders for a request that isn't approved, or if it records a delivery note
+twice.
+
+**The rest is only tested.** That includes reading the right requests for those calculations, placing
+each order on time, keeping one department from seeing another's requests and charges, and coping with
+many callers at once.
+
+### Proved
+
+These hold of the functions that decide, for every call that returns:
 - The order that's planned for a day has every item that someone can't wait for, lists no item twice,
   and is empty if everyone can wait. An item that could wait joins it only while it's under the
   minimum, soonest needed first.
@@ -174,7 +270,8 @@ apart.
 plan each day, and at once when an approval, a new date, a longer lead time or a closed order leaves
 no time to wait, is only tested.
 
-**Checked by the database at every commit:**
+### Checked by the database at every commit
+
 - An order's cases equal its assigned units plus its surplus, and a new order meets the minimum. Its
   lines keep their cases and prices, and it can't be ended with somebody still waiting on it.
 - A new order has no extra case of a discontinued item while its supplier has an available one.
@@ -192,12 +289,13 @@ no time to wait, is only tested.
 - A new or changed name of a department, a supplier or a supplier's item isn't the same as another's.
 - Every supplier has a time for its next review.
 
-**Only tested:**
-- Reading and saving the right rows, accepting the calls that are allowed, and what each person is
-  shown. history.tests runs generated histories on the server and on a plain model, and compares
-  their refusals, requests, orders, cases, hand-outs, charges, waiting lists, stock and write-offs.
-  The histories have two suppliers, changes of price, case size, availability, minimum and lead time,
-  retyped delivery notes, changes of date, and people who move.
+### Only tested
+
+- That the right rows are read and saved, allowed calls are accepted, and each person is shown the
+  right things. history.tests runs generated histories on the server and on a plain model, and
+  compares their refusals, requests, orders, cases, hand-outs, charges, waiting lists, stock and
+  write-offs. The histories have two suppliers, changes of price, case size, availability, minimum and
+  lead time, retyped delivery notes, changes of date, and people who move.
 - That no approved request is left in the pool while its item is in stock, and that a write-off of
   more than there is gets refused.
 - That no reply, refusal, total or page gives staff or a manager another department's requests or
@@ -217,8 +315,11 @@ no time to wait, is only tested.
   gate doesn't run, does so with real pools of 20,000 lines.
 - That an order or a fill takes work in proportion to its lines. test/order_work.py counts the rows
   that Postgres reads, and needs `psql`.
+- That the example above gives the answers shown. test/readme.py runs it, and needs `curl`.
 
-**Size.** On four cores, an order of 20,000 request lines took 5 s, closing it 4 s, and delivering it
+### Measured
+
+On four cores, an order of 20,000 request lines took 5 s, closing it 4 s, and delivering it
 5 s. With 80,000 those took 21 s, 16 s and 26 s. "Order now" was refused at 125,000, and a daily order
 of 200,000 took a minute. Filling 50,000 lines from stock took 11 s in a delivery, and 16 s in closing
 an order. A date that leaves no time to wait takes as long as the order that it places. Once a date
@@ -227,8 +328,19 @@ for 20,000.
 
 ## The code
 
-In src/, pooling, packing, sharing and drawing are the pure rules, and tracing proves that the first
-three fit together. ordering, reviews, filling and stock save what they decide, places keeps where
-each share is in the cases, access says who may see what, locks says which writes wait for each other, screening has what comes before any route, and
-database has the tables. The other modules are routes. When a rule changes, change model.tests or
+The modules are in src/, with their tests beside them.
+
+| Modules | What they do |
+|-|-|
+| pooling, packing, sharing, drawing | These are the pure rules for an order, its cases, a delivery and stock. |
+| tracing | It proves that the first three of those fit together. |
+| demands | It reads the pool, and groups what's wanted by item. |
+| ordering, reviews, filling, stock | These save what the rules decide. A *review* orders what can't wait. |
+| places | It keeps where each request's units are in an order's cases. |
+| access, locks | These say who may see what, and which writes wait for each other. |
+| routes, screening | One notes what each handler takes, and the other refuses anything else. |
+| database | It has the tables, and the rules that Postgres checks. |
+| amounts, fields, replies | These have the types that the routes share. |
+
+main starts the server, and the other modules are routes. When a rule changes, change model.tests or
 views.tests with it.
