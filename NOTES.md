@@ -16,7 +16,8 @@
    one.
 8. No approved request waits in the pool, or is ordered for, while its item is in stock.
 9. Every unit that enters stock is still there, or was handed out once, or was written off once, even
-   when calls come at once. The three values add up, to the cent, to the cost of all that entered.
+   when calls come at once. Stock's value, its charges to departments and its write-offs add up, to
+   the cent, to the cost of all that entered it.
 10. Changing my date never changes what I asked for, who approved it, or what my department has
     already been charged, and a change that's refused changes nothing.
 11. A call with a field or a filter that its route doesn't take is refused, and changes nothing.
