@@ -319,12 +319,12 @@ no time to wait, is only tested.
 
 ### Measured
 
-On four cores, an order of 20,000 request lines took 5 s, closing it 4 s, and delivering it
-5 s. With 80,000 those took 21 s, 16 s and 26 s. "Order now" was refused at 125,000, and a daily order
-of 200,000 took a minute. Filling 50,000 lines from stock took 11 s in a delivery, and 16 s in closing
+On four cores, an order of 20,000 request lines took 5 s, closing it 4 s, and delivering it 5 s. With
+80,000 those took 21 s, 16 s and 26 s. "Order now" was refused at 125,000, and a daily order of
+200,000 took a minute. Filling 50,000 lines from stock took 11 s in a delivery, and 16 s in closing
 an order. A date that leaves no time to wait takes as long as the order that it places. Once a date
-has changed in an order, a page of an item's cases reads all of that item's requests, which took 40 ms
-for 20,000.
+has changed in an order, a page of an item's cases reads all of that item's requests, which took 40
+ms for 20,000.
 
 ## The code
 
